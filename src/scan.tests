@@ -1,0 +1,69 @@
+import system { FakeDisk }
+
+with Fs, Disk, FileInfo, FileControl = FakeDisk.new()
+
+fn put(path: Path, contents: [u8]) {
+  io.make_folders("web1/etc/ssh")
+  io.save(path, contents)
+}
+
+fn Entry.value(self) -> Value? {
+  if self is :checked(version) { version.value } else { none }
+}
+
+fn scan_web1() -> Server { scan_all([Source { name: "web1", folder: "web1" }])[0] }
+
+test "contents, modes and kinds are recorded" {
+  put("web1/etc/motd", "hello\n")
+  file_details.chmod("web1/etc/motd", 0o4750)
+  file_details.chmod("web1/etc/ssh", 0o700)
+  scanned = scan_web1()
+  expect scanned.entry_at("etc/motd").value() == :file(0o4750, sha256.sha256("hello\n"))
+  expect scanned.entry_at("etc/motd") is :checked(motd)
+    and motd.text is some(text)
+    and text.value == "hello\n".bytes
+  expect scanned.entry_at("etc/ssh").value() == :folder(0o700)
+  expect scanned.entry_at("etc/no/such/file").value() == :absent
+}
+
+test "only the digest of a binary file is kept" {
+  put("web1/etc/blob", [1, 0, 2])
+  expect scan_web1().entry_at("etc/blob")
+    == :checked(Version { value: :file(0o644, sha256.sha256([1, 0, 2])) })
+}
+
+test "a link is recorded and not followed" {
+  put("web1/etc/ssh/config", "")
+  file_details.make_symlink("ssh", "web1/etc/shortcut")
+  scanned = scan_web1()
+  expect scanned.entry_at("etc/shortcut").value() == :link("ssh".bytes)
+  expect scanned.entry_at("etc/shortcut/config").value() == :absent
+}
+
+test "what can't be read isn't absent" {
+  put("web1/etc/ssh/config", "")
+  put("web1/etc/zone", "")
+  Fs.denied = [each("web1/etc/ssh/config", "web1/etc/ssh")]
+  scanned = scan_web1()
+  expect scanned.entry_at("etc/ssh/config") == :unreadable(:denied)
+  expect scanned.entry_at("etc/zone").value() is some(:file(_, _))
+  expect scanned.entry_at("etc/sshd").value() == :absent
+}
+
+test "nothing is known of a server whose folder can't be read" {
+  put("web1/etc/motd", "")
+  Fs.denied = ["web1"]
+  expect scan_web1().entry_at("any/path") == :unreadable(:denied)
+}
+
+test "whichever call fails, each path is either right or unreadable" {
+  put("web1/etc/ssh/config", "Port 22\n")
+  put("web1/etc/zone", "UTC\n")
+  file_details.make_symlink("zone", "web1/etc/localtime")
+  Fs.failing_calls = [each(0..60)]
+  damaged = scan_web1()
+  Fs.failing_calls = []
+  for path, entry in scan_web1().entries {
+    expect damaged.entry_at(path) is :unreadable(_) or damaged.entry_at(path) == entry
+  }
+}
