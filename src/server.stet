@@ -22,6 +22,10 @@ pub data Version { value: Value, text: SharedText? = none }
 
 pub type Entry = checked(Version) | unreadable(FsError)
 
+pub fn Entry.version(take self) -> Version? {
+  if take self is :checked(version) { version } else { none }
+}
+
 // A path below a server's folder, as bytes, since it needn't be UTF-8. The folder's own is empty.
 pub type TreePath = List<u8>
 
