@@ -1,4 +1,5 @@
 // What the votes in one group come to. A server is known here by its position in the group.
+import ./rollouts
 import ./rows { Row }
 import ./server { TreePath, Version }
 import ./vote
@@ -18,7 +19,8 @@ pub data Dispute { path: TreePath, camps: List<Camp> }
 pub data Findings {
   consensus: List<Consensus> = [],
   lone: List<Deviation> = [],
-  shared: List<Deviation> = [],
+  rollouts: List<List<Deviation>> = [],
+  shared: List<Deviation> = [],  // on several servers, but with no other change
   disputes: List<Dispute> = [],
 }
 
@@ -29,6 +31,10 @@ pub fn Findings.is_unanimous(self) -> Bool {
 pub fn of(table: [Row]) -> Findings {
   var found = Findings {}
   for row in table { found.add(row) }
+  for changes in rollouts.bundle(replace(edit found.shared, [])) {
+    if changes is [only] { found.shared.push(only) } else { found.rollouts.push(changes) }
+  }
+
   found
 }
 

@@ -1,0 +1,75 @@
+// Finds the changes that travel together, which suggest an unfinished rollout.
+import graph
+import ./findings { Deviation }
+import ./vote
+
+// Who has a change, and of whom that isn't known.
+data Reach { carriers: List<Size>, unchecked: List<Size> }
+
+// Puts each change in one set. A set of one is a change that travels alone.
+pub fn bundle(changes: [Deviation]) -> List<List<Deviation>> {
+  // Thousands of changes can have the same reach, so reaches are compared and not changes.
+  var positions = Map<Reach, Size>()
+  for change in changes {
+    _ = positions.get_or_insert(reach_of(change), positions.size)
+  }
+
+  reaches = positions.keys()
+
+  var sets = graph.UnionFind.new()
+  for at, reach in reaches {
+    for earlier in 0..at {
+      if travel_together(reaches[earlier], reach) { _ = sets.union(earlier, at) }
+    }
+  }
+
+  labels = sets.labels(reaches.size)
+  changes
+    .group_by(change => labels[positions.get(reach_of(change)) else panic("it was added above")])
+    .values()
+}
+
+fn reach_of(change: Deviation) -> Reach {
+  Reach { carriers: change.camp.servers, unchecked: change.unchecked }
+}
+
+// Most of the servers that have either change must have both. Asking that of all of them would let
+// one half-updated server split a rollout. A server that's unchecked for either has no say.
+fn travel_together(a: Reach, b: Reach) -> Bool {
+  both = count_common(a.carriers, b.carriers)
+  if both < 2 { return false }
+  checked_with_a = a.carriers.size - count_common(a.carriers, b.unchecked)
+  checked_with_b = b.carriers.size - count_common(b.carriers, a.unchecked)
+  vote.is_majority(both, checked_with_a + checked_with_b - both)
+}
+
+// Both lists are in ascending order.
+fn count_common(a: [Size], b: [Size]) -> Size {
+  var common = 0, at = 0
+  for server in a {
+    while at < b.size and b[at] < server { at += 1 }
+    if at < b.size and b[at] == server { common += 1 }
+  }
+
+  common
+}
+
+// `complete` servers lack none of the changes that they could be checked for.
+pub data Progress { complete: List<Size>, partial: List<Size> }
+
+pub fn progress_of(changes: [Deviation]) -> Progress {
+  var progress = Progress { complete: [], partial: [] }
+  for server in Set.of(changes.flat_map(change => change.camp.servers)).keys().sorted() {
+    if changes.any(change => lacks(server, change)) {
+      progress.partial.push(server)
+    } else {
+      progress.complete.push(server)
+    }
+  }
+
+  progress
+}
+
+pub fn lacks(server: Size, change: Deviation) -> Bool {
+  not change.camp.servers.has(server) and not change.unchecked.has(server)
+}
