@@ -1,0 +1,142 @@
+// Finds the natural groups. Each server starts as a cluster, and the two closest are merged for as
+// long as any are close enough. Clusters are compared by their own consensus, so the oddities of
+// single servers fade as clusters grow, and can't chain two groups together.
+import parallel
+import ./rows { Row }
+import ./vote { Choice }
+
+// Roles differ in more paths where more of each server was collected.
+pub table default_tolerance(paths_per_server: Size) -> Size {
+  0..=7     => 2
+  8..=15    => 3
+  16..=29   => 4
+  30..=99   => 6
+  100..=499 => 8
+  else      => 16
+}
+
+// What a server or a cluster has at one path, as far as grouping cares.
+type Mark = Choice
+
+const absent_mark: Mark = 0
+
+// Every value that no other server has gets this mark, or host keys would keep all servers apart.
+const unique_mark: Mark = 1
+const first_shared_mark: Mark = 2
+
+// Returns each server's mark, or none for a path that only one has, which says nothing of kinship.
+fn marks_of(row: Row) -> List<Mark?>? {
+  var counts = List.filled(row.versions.size, 0), holders = 0
+  for ballot in row.ballots {
+    choice = ballot else continue
+    counts[choice] += 1
+    if row.versions[choice].value != :absent { holders += 1 }
+  }
+
+  if holders < 2 { return none }
+  row.ballots.map(ballot => ballot.map(choice => {
+    if row.versions[choice].value == :absent { return absent_mark }
+    if counts[choice] == 1 { unique_mark } else { first_shared_mark + choice }
+  }))
+}
+
+// A profile has the members' consensus for each path, where they have one.
+data Cluster { members: List<Size>, profile: List<Mark?> }
+
+fn cluster_of(take members: List<Size>, marks: [List<Mark?>]) -> Cluster {
+  profile = parallel.map(marks, row => vote.consensus(members.map(member => row[member])))
+  Cluster { members, profile }
+}
+
+// `compared` counts the paths that are known for both profiles, and that at least one has.
+data Distance { differing: Size, compared: Size }
+
+fn distance(a: [Mark?], b: [Mark?]) -> Distance {
+  require a.size == b.size
+
+  var differing = 0, compared = 0
+  for at, mark in a {
+    if mark is some(ours) and b[at] is some(theirs) {
+      if ours != theirs { differing += 1 }
+      if ours != absent_mark or theirs != absent_mark { compared += 1 }
+    }
+  }
+
+  Distance { differing, compared }
+}
+
+// A single server may join from beyond the tolerance, since strays are what the survey is for.
+fn may_merge(apart: Distance, smaller_size: Size, tolerance: Size) -> Bool {
+  is_half_alike = apart.compared > 0 and apart.differing * 2 <= apart.compared
+  is_half_alike and (apart.differing <= tolerance or smaller_size == 1)
+}
+
+// `distances[later][earlier]` is between those two clusters.
+type Merger { clusters: List<Cluster>, distances: List<List<Distance>> }
+
+fn Merger.add(edit self, take cluster: Cluster) {
+  @distances.push(parallel.map(@clusters, other => distance(cluster.profile, other.profile)))
+  @clusters.push(cluster)
+}
+
+fn Merger.remove(edit self, at: Size) -> List<Size> {
+  _ = @distances.remove(at)
+  for edit row in @distances[at..] { _ = row.remove(at) }
+  @clusters.remove(at).members
+}
+
+// A tie goes to the pair with more evidence, then to the larger, and then to the first.
+fn Merger.closest_pair(self, tolerance: Size) -> (Size, Size)? {
+  var closest: (Size, Size)? = none, best_rank = (0, 0, 0)
+  for later, row in @distances {
+    later_size = @clusters[later].members.size
+    for earlier, apart in row {
+      earlier_size = @clusters[earlier].members.size
+      rank: (Int, Int, Int) = (apart.differing, -apart.compared, -(earlier_size + later_size))
+      if (closest is none or rank < best_rank)
+          and may_merge(apart, min(earlier_size, later_size), tolerance) {
+        closest = (earlier, later)
+        best_rank = rank
+      }
+    }
+  }
+
+  closest
+}
+
+// The position of another group, and the number of paths at which the two differ.
+pub data Neighbor { group: Size, differing: Size }
+
+// `members` are positions of ballots, in ascending order. `nearest` is never a single server.
+pub data Grouping { members: List<Size>, nearest: Neighbor? }
+
+// Returns the groups, largest first. A server that's like no other is in one of its own.
+pub fn find_groups(table: [Row], server_count: Size, tolerance: Size) -> List<Grouping> {
+  marks = table.filter_map(marks_of)
+  var merger = Merger { clusters: [], distances: [] }
+  for server in 0..server_count { merger.add(cluster_of([server], marks)) }
+  while merger.closest_pair(tolerance) is some((earlier, later)) {
+    var members = merger.remove(later)
+    members.append(merger.remove(earlier))
+    merger.add(cluster_of(members.sorted(), marks))
+  }
+
+  groups = merger.clusters.sorted_by(group => (-group.members.size, group.members[0]))
+  List.filled_by(groups.size, at => Grouping {
+    members: groups[at].members,
+    nearest: nearest_to(at, groups),
+  })
+}
+
+fn nearest_to(own: Size, groups: [Cluster]) -> Neighbor? {
+  var neighbors = List<Neighbor>()
+  for group, other in groups {
+    if group == own or other.members.size == 1 { continue }
+    apart = distance(groups[own].profile, other.profile)
+    if apart.compared > 0 {
+      neighbors.push(Neighbor { group, differing: apart.differing })
+    }
+  }
+
+  neighbors.min_by(neighbor => neighbor.differing)
+}

@@ -1,0 +1,53 @@
+import ./samples { fleet }
+
+const base = "a=0 b=0 c=0 d=0 e=0 f=0 g=0 h=0"
+const web = "{base} srv/w1=0 srv/w2=0"
+const db = "{base} srv/d1=0 srv/d2=0"
+
+fn groupings_of(trees: [Str], tolerance: Size = 2) -> List<Grouping> {
+  find_groups(rows.line_up(fleet(trees)), trees.size, tolerance)
+}
+
+fn groups_of(trees: [Str], tolerance: Size = 2) -> Text {
+  groupings_of(trees, tolerance).map(group => "{group.members}").join(" ")
+}
+
+test "roles are groups, and the largest comes first" {
+  expect groups_of([db, web, web, db, web]) == "[1, 2, 4] [0, 3]"
+  expect groupings_of([db, web, web, db, web])[0].nearest == Neighbor { group: 1, differing: 4 }
+}
+
+test "contents or links alone can make a group" {
+  (blue, green) = each(("x=1 y=1 z=1", "x=2 y=2 z=2"), ("x->1 y->1 z->1", "x->2 y->2 z->2"))
+  expect groups_of(["{base} {blue}", "{base} {green}", "{base} {blue}", "{base} {green}"])
+    == "[0, 2] [1, 3]"
+}
+
+test "the tolerance is the most paths at which parts of one group differ" {
+  expect groups_of([web, web, db, db], tolerance: 3) == "[0, 1] [2, 3]"
+  expect groups_of([web, web, db, db], tolerance: 4) == "[0, 1, 2, 3]"
+}
+
+test "a server that strays far stays with its peers" {
+  stray = "a=9 b=9 c=9 d=9 e=0 f=0 g=0 h=0 srv/w1=0 srv/w2=0 j1=0 j2=0 j3=0 j4=0"
+  expect groups_of([web, web, db, db, stray]) == "[0, 1, 4] [2, 3]"
+}
+
+test "files that differ on every server don't break a group up" {
+  trees = List.filled_by(4, at => "{web} k1={at} k2={at} k3={at} only{at}=0")
+  expect groups_of(trees.map(tree => tree[..]), tolerance: 0) == "[0, 1, 2, 3]"
+}
+
+test "unreadable servers don't bridge two groups" {
+  blind = "{base} srv?"
+  expect groups_of([blind, blind, blind, blind, db, db, web, web, web])
+    == "[0, 1, 2, 3, 6, 7, 8] [4, 5]"
+}
+
+test "a server with both roles doesn't bridge two groups" {
+  expect groups_of(["{web} srv/d1=0 srv/d2=0", web, web, web, db, db]) == "[0, 1, 2, 3] [4, 5]"
+}
+
+test "an alien, an empty and an unreadable server each stand alone" {
+  expect groups_of([web, web, "a=0 x=1 y=1", "", "?"]) == "[0, 1] [2] [3] [4]"
+}
