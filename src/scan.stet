@@ -9,7 +9,7 @@ import ./server { Digest, Entry, Server, SharedText, TreePath, Value, Version }
 pub data Source { name: Text, folder: Path }
 
 // Most servers have the same files, so each distinct text is kept only once.
-type Fleet { servers: List<Server> = [], texts: Map<Digest, SharedText> = Map() }
+type Fleet { servers: List<Frozen<Server>> = [], texts: Map<Digest, SharedText> = Map() }
 
 fn Fleet.add(edit self, take scanned: Server) {
   for _, edit entry in scanned.entries {
@@ -18,10 +18,10 @@ fn Fleet.add(edit self, take scanned: Server) {
     }
   }
 
-  @servers.push(scanned)
+  @servers.push(Frozen.of(scanned))
 }
 
-pub fn scan_all(sources: [Source]) -> List<Server> {
+pub fn scan_all(sources: [Source]) -> List<Frozen<Server>> {
   cores.fold(sources, :in_order, Fleet {}, source => scan_one(source), Fleet.add).servers
 }
 
