@@ -14,6 +14,6 @@
 3. A server is reported at a path exactly when its copy was checked and differs from its group's
    consensus. Each such deviation is reported once, as lone or as shared with others.
 4. The order in which servers are surveyed never changes the groups or the findings.
-5. Masking hides only a server's own name and facts, and never makes a server odd whose copy is the
-   same as most of its group's.
+5. Masking hides only a server's own name and facts, and invents no difference: if a group's copies
+   are identical, or were made from one template, they agree.
 6. A survey changes nothing, and follows no link inside a server's folder.

@@ -1,6 +1,7 @@
 import cli
 import io
 import system
+import ./identity { Identity }
 import ./report
 import ./scan { Source }
 import ./survey { Survey }
@@ -31,7 +32,7 @@ fn source_of(operand: cli.File) -> Source {
     fail Refusal { message: "{operand.text()} isn't named after a server" }
   }
 
-  Source { name, folder: operand.path() }
+  Source { name, identity: Identity(name), folder: operand.path() }
 }
 
 fn last_name(path: Str) -> Text {

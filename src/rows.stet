@@ -1,5 +1,6 @@
 // Lines up servers' trees, with a row for each path that any of them has.
 import parallel
+import ./masking
 import ./server { Server, TreePath, Value, Version }
 import ./vote { Choice }
 
@@ -15,7 +16,9 @@ pub fn line_up(servers: [Frozen<Server>]) -> List<Row> {
   }
 
   parallel.map(paths.keys().sorted(), path => {
-    row_of(path, servers.map(member => member.entry_at(path).version()))
+    var copies = servers.map(member => member.entry_at(path).version())
+    masking.mask_copies(edit copies, servers)
+    row_of(path, copies)
   })
 }
 

@@ -1,5 +1,6 @@
 // Servers for tests, made without a disk.
 import sha256
+import ./identity { Fact, Identity }
 import ./server { Entry, Server, TreePath, Version }
 
 pub fn text_file(text: Str) -> Version {
@@ -7,11 +8,12 @@ pub fn text_file(text: Str) -> Version {
 }
 
 // `tree` has a word for each entry: "path=contents", "path->target", or "path?" if it's unreadable.
-pub fn sample(name: Str, tree: Str) -> Frozen<Server> {
+// A semicolon in the contents stands for a line break.
+pub fn sample(name: Str, tree: Str, facts: [Fact] = []) -> Frozen<Server> {
   var entries = Map<TreePath, Entry>()
   for word in tree.words() {
     if word.cut('=') is (path, some(contents)) {
-      entries[path.bytes] = :checked(text_file(contents))
+      entries[path.bytes] = :checked(text_file(contents.replace(";", "\n")))
     } else if word.cut_text("->") is (path, some(target)) {
       entries[path.bytes] = :checked(Version { value: :link(target.bytes) })
     } else {
@@ -19,7 +21,7 @@ pub fn sample(name: Str, tree: Str) -> Frozen<Server> {
     }
   }
 
-  Frozen.of(Server { name, entries })
+  Frozen.of(Server { name, identity: Identity(name, facts), entries })
 }
 
 // The servers are named s0, s1 and so on.

@@ -4,9 +4,10 @@ import file_details
 import file_trees { WalkEntry }
 import io
 import sha256
+import ./identity { Identity }
 import ./server { Digest, Entry, Server, SharedText, TreePath, Value, Version }
 
-pub data Source { name: Text, folder: Path }
+pub data Source { name: Text, identity: Identity, folder: Path }
 
 // Most servers have the same files, so each distinct text is kept only once.
 type Fleet { servers: List<Frozen<Server>> = [], texts: Map<Digest, SharedText> = Map() }
@@ -40,7 +41,7 @@ fn scan_one(source: Source) -> Server {
     entries = Map.of_pairs([(TreePath(), Entry.unreadable(e.reason))])
   }
 
-  Server { name: source.name, entries }
+  Server { name: source.name, identity: source.identity, entries }
 }
 
 // Returns none if it has been removed since its folder was listed.

@@ -11,7 +11,9 @@ fn Entry.value(self) -> Value? {
   if self is :checked(version) { version.value } else { none }
 }
 
-fn scan_web1() -> Server { scan_all([Source { name: "web1", folder: "web1" }])[0].value }
+fn scan_web1() -> Server {
+  scan_all([Source { name: "web1", identity: Identity("web1"), folder: "web1" }])[0].value
+}
 
 test "contents, modes and kinds are recorded" {
   put("web1/etc/motd", "hello\n")

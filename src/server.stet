@@ -1,5 +1,6 @@
 // What a survey knows of one server.
 import system { FileKind, FsError }
+import ./identity { Identity }
 
 pub type Digest = [u8; 32]
 
@@ -33,7 +34,7 @@ pub fn parent_of(path: [u8]) -> [u8]? {
   if path.is_empty() { none } else { path[..path.find_last('/') else 0] }
 }
 
-pub data Server { name: Text, entries: Map<TreePath, Entry> }
+pub data Server { name: Text, identity: Identity, entries: Map<TreePath, Entry> }
 
 // A path that wasn't found is absent only if the nearest thing above it could be read.
 pub fn Server.entry_at(self, path: [u8]) -> Entry {

@@ -1,10 +1,22 @@
 // How paths, values and differences are put in words.
 import codec
+import ./identity
 import ./server { Mode, Value }
+
+// Shows a masked fact as its label in braces.
+pub fn printable(bytes: [u8]) -> Text {
+  var shown = "", is_label = false
+  for piece in bytes.split(identity.fence) {
+    shown.add(if is_label { "\{{escaped(piece)}}" } else { escaped(piece) })
+    is_label = not is_label
+  }
+
+  shown
+}
 
 // Names and contents come from other machines, so nothing in them may steer a terminal or forge a
 // line of the report.
-pub fn printable(bytes: [u8]) -> Text {
+fn escaped(bytes: [u8]) -> Text {
   var shown = "", at = 0
   while at < bytes.size {
     if bytes.decode_char(at) is some((char, size))

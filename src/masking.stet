@@ -1,0 +1,155 @@
+// Decides which mentions of a server's own name to mask. Masking them all would invent differences:
+// if every server says "ntp web1", then web1's line isn't about itself. So the peers decide.
+import sha256
+import ./identity { Identity }
+import ./server { Server, Version }
+import ./vote
+
+// One server's copy of something that's compared in pieces, as a file is in lines.
+data Document { server: Size, owner: read Identity, text: [u8] }
+
+// The pieces of one document that are to be masked, and what each becomes.
+type Masks = Map<List<u8>, List<u8>>
+
+// How many documents have a piece word for word, how many have it with their own facts in it, and
+// for how many those are the same, as for servers that share a rack.
+data Usage { as_written: Size, as_masked: Size, as_both: Size }
+
+fn stays_as_written(usage: Usage, document_count: Size) -> Bool {
+  is_used_by_others = usage.as_written > usage.as_both
+  is_used_by_others
+    and (usage.as_written >= usage.as_masked or vote.is_majority(usage.as_written, document_count))
+}
+
+fn possible_masks(document: Document, separator: u8) -> Masks {
+  var masks = Masks()
+  if not document.owner.may_appear_in(document.text) { return masks }
+  for piece in document.text.split(separator) {
+    if not document.owner.may_appear_in(piece) { continue }
+    masked = document.owner.mask(piece)
+    if masked != piece { masks[piece] = masked }
+  }
+
+  masks
+}
+
+fn choose_masks(documents: [Document], separator: u8) -> List<Masks> {
+  var chosen = documents.map(document => possible_masks(document, separator))
+  var as_written = Map<List<u8>, Int>(), as_masked = Map<List<u8>, Int>()
+  var as_both = Map<(List<u8>, List<u8>), Int>()
+  for masks in chosen {
+    for piece, masked in masks {
+      as_written[piece] = 0
+      as_masked.increment(masked)
+      as_both.increment((piece, masked))
+    }
+  }
+
+  if as_written.is_empty() { return chosen }
+  for document in documents {
+    var counted = Set<List<u8>>()
+    for piece in document.text.split(separator) {
+      if as_written.has(piece) { counted.add(piece) }
+    }
+
+    for piece in counted { as_written.increment(piece) }
+  }
+
+  for edit masks in chosen {
+    masks.retain((piece, masked) => {
+      usage = Usage {
+        as_written: as_written.get(piece) else panic("it was counted"),
+        as_masked: as_masked.get(masked) else panic("it was counted"),
+        as_both: as_both.get((piece, masked)) else panic("it was counted"),
+      }
+
+      not stays_as_written(usage, documents.size)
+    })
+  }
+
+  chosen
+}
+
+fn with_masked_lines(text: [u8], masks: Masks) -> List<u8> {
+  var masked = List<u8>()
+  for line in text.split('\n') {
+    if masks.get(line) is some(replacement) {
+      masked.extend(replacement)
+    } else {
+      masked.extend(line)
+    }
+
+    masked.push('\n')
+  }
+
+  _ = masked.pop()
+  masked
+}
+
+// Masks the text files and link targets among the servers' copies of one path.
+pub fn mask_copies(edit copies: [Version?], servers: [Frozen<Server>]) {
+  // This is the usual case, and spares a search of every copy.
+  if copies.all(held => held?.value == copies[0]?.value) { return }
+
+  for (at, text) in masked_texts(copies, servers) {
+    if edit copies[at] is some(version) { version = with_text(version, text) }
+  }
+}
+
+fn masked_texts(copies: [Version?], servers: [Frozen<Server>]) -> List<(Size, List<u8>)> {
+  var documents = List<Document>()
+  for at, held in copies {
+    if held is some(version) and text_of(version) is some(text) {
+      documents.push(Document { server: at, owner: servers[at].identity, text })
+    }
+  }
+
+  if not documents.any(document => document.owner.may_appear_in(document.text)) { return [] }
+
+  // Most copies fit one template as a whole. The rest are decided line by line.
+  best = best_template(documents)
+  line_masks = choose_masks(documents, '\n')
+  List.filled_by(documents.size, at => {
+    document = documents[at]
+    if best is some(template) and document.fits(template) { return (document.server, template) }
+    (document.server, with_masked_lines(document.text, line_masks[at]))
+  })
+}
+
+fn Document.fits(self, template: [u8]) -> Bool { @owner.unmask(template) == @text }
+
+// A template that fits a majority fits two neighbors in a circle, so only neighbors are tried.
+// In a tie, the one with the fewest masks wins.
+fn best_template(documents: [Document]) -> List<u8>? {
+  var templates = Set<List<u8>>()
+  for at, document in documents {
+    next = documents[(at + 1) % documents.size]
+    if document.text == next.text { templates.add(document.text) }
+    if document.owner.common_template(document.text, next.owner, next.text) is some(template) {
+      templates.add(template)
+    }
+  }
+
+  templates.keys().max_by(template => {
+    (
+      documents.count(document => document.fits(template)),
+      -template.count(byte => byte == identity.fence),
+    )
+  })
+}
+
+fn text_of(version: Version) -> [u8]? {
+  if version.value is :link(target) { return target }
+  (try version.text).value
+}
+
+fn with_text(version: Version, text: [u8]) -> Version {
+  match version.value {
+    :link(_) => Version { value: :link(text) }
+    :file(mode, _) => Version {
+      value: :file(mode, sha256.sha256(text)),
+      text: Frozen.of(copy text),
+    }
+    else => panic("only files and links have text")
+  }
+}

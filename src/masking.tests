@@ -1,0 +1,105 @@
+import ./findings
+import ./rows
+import ./samples { fleet, sample }
+import ./wording { printable }
+
+// Lists each deviation as "path:[servers]", and each dispute as "path:disputed".
+fn oddities(trees: [Str]) -> Text {
+  found = findings.of(rows.line_up(fleet(trees)))
+  deviations = found.lone + found.shared + found.rollouts.flat_map(changes => changes)
+  (
+    deviations.map(odd => "{printable(odd.from.path)}:{odd.camp.servers}")
+      + found.disputes.map(dispute => "{printable(dispute.path)}:disputed")
+  ).join(" ")
+}
+
+test "a server's own name is masked in contents and in links" {
+  expect oddities(["host=s0 l->/s0.pem", "host=s1 l->/s1.pem", "host=s2 l->/s2.pem"]) == ""
+}
+
+test "another server's name is not masked" {
+  expect oddities(["host=s0", "host=s1", "host=s2", "host=s0"]) == "host:[3]"
+}
+
+test "a difference beside the name is not masked" {
+  expect oddities(["host=s0:80", "host=s1:80", "host=s2:81"]) == "host:[2]"
+}
+
+test "an unfilled template doesn't pass for a mask" {
+  expect oddities(["host=s0", "host=s1", `host={name}`]) == "host:[2]"
+}
+
+test "the server that everyone names isn't odd" {
+  expect oddities(["ntp=s0", "ntp=s0", "ntp=s0", "ntp=pool"]) == "ntp:[3]"
+}
+
+test "a file may name its own server and list them all" {
+  expect oddities(["f=me:s0;s0;s1;s2", "f=me:s1;s0;s1;s2", "f=me:s2;s0;s1;s2"]) == ""
+  expect oddities(["f=me:s0;s0;s1;s2", "f=me:s1;s0;s1;s2", "f=me:s2;s1;s2"]) == "f:[2]"
+}
+
+test "one line may be about the server in one place and not in another" {
+  expect oddities(["f=s0;s0", "f=s1;s0", "f=s2;s0"]) == ""
+}
+
+test "one line may name its own server and list others" {
+  expect oddities(["f=s0:s0", "f=s0:s1"]) == ""
+  expect oddities(["f=s0:s0,s1,s2", "f=s1:s0,s1,s2", "f=s2:s0,s1,s2"]) == ""
+}
+
+test "a fact that most servers share is still masked" {
+  servers = List.filled_by(7, number => {
+    site = if number < 6 { "east" } else { "west" }
+    release = if number < 5 { "old" } else { "new" }
+    sample("s{number}", "f={site};{release}", [identity.Fact { label: "site", value: site.bytes }])
+  })
+
+  expect rows.line_up(servers)[0].ballots == [0, 0, 0, 0, 0, 1, 1]
+}
+
+test "a change that names one of its servers is still one change" {
+  expect oddities(["f=s0", "f=s0", "f=old", "f=old", "f=old"]) == "f:[0, 1]"
+}
+
+test "a name inside a longer word is not masked" {
+  expect oddities(["f=s0s0", "f=s1s1"]) == "f:disputed"
+}
+
+table Word | text: Str {
+  own      | "@"
+  first    | "s0"
+  second   | "s1"
+  other    | "x"
+  colon    | ":"
+  newline  | ";"
+}
+
+fn file_of(words: [Word], number: Int, between: Str = "") -> Text {
+  "f={words.map(word => word.text).join(between).replace("@", "s{number}")}"
+}
+
+test "copies made from one template agree" (template: List<Word>) {
+  between = each(":", ";")
+  trees = List.filled_by(each(2..=5), number => file_of(template, number, between))
+  expect oddities(trees.map(tree => tree[..])) == ""
+}
+
+test "a majority of identical copies is never outvoted" (
+  usual: List<Word>,
+  a: List<Word>,
+  b: List<Word>,
+) {
+  same = file_of(usual, 2)
+  row = rows.line_up(fleet([same, file_of(a, 1), same, same, file_of(b, 4)]))[0]
+  expect [0, 2, 3].all(at => row.ballots[at] == vote.consensus(row.ballots))
+}
+
+test "filling a server's facts into its vote gives back its file" (files: [List<Word>; 4]) {
+  trees = List.filled_by(4, number => file_of(files[number], number))
+  servers = fleet(trees.map(tree => tree[..]))
+  row = rows.line_up(servers)[0]
+  for at, ballot in row.ballots {
+    voted = text_of(row.versions[ballot else panic("it's readable")]) else panic("it's text")
+    expect servers[at].identity.unmask(voted) == trees[at][2..].replace(";", "\n").bytes
+  }
+}
