@@ -9,7 +9,7 @@ import ./vote
 data Document { server: Size, owner: read Identity, text: [u8] }
 
 // The pieces of one document that are to be masked, and what each becomes.
-type Masks = Map<List<u8>, List<u8>>
+pub type Masks = Map<List<u8>, List<u8>>
 
 // How many documents have a piece word for word, how many have it with their own facts in it, and
 // for how many those are the same, as for servers that share a rack.
@@ -68,6 +68,19 @@ fn choose_masks(documents: [Document], separator: u8) -> List<Masks> {
   }
 
   chosen
+}
+
+// Returns the paths of each server that are named after it, such as ssl/web1.pem.
+pub fn path_masks(servers: [Frozen<Server>]) -> List<Masks> {
+  listings = servers.map(member => member.entries.keys().join([0]))
+  choose_masks(
+    List.filled_by(servers.size, at => Document {
+      server: at,
+      owner: servers[at].identity,
+      text: listings[at],
+    }),
+    0,
+  )
 }
 
 fn with_masked_lines(text: [u8], masks: Masks) -> List<u8> {

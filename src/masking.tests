@@ -65,6 +65,26 @@ test "a name inside a longer word is not masked" {
   expect oddities(["f=s0s0", "f=s1s1"]) == "f:disputed"
 }
 
+test "files named after their servers are compared with each other" {
+  expect oddities(["s0/s0.pem=a", "s1/s1.pem=a", "s2/s2.pem=b"]) == `{name}/{name}.pem:[2]`
+}
+
+test "a clone with another server's file is odd, and that server isn't" {
+  expect oddities(["s0.pem=a", "s1.pem=a", "s2.pem=a", "s0.pem=a"]) == `{name}.pem:[3] s0.pem:[3]`
+}
+
+test "every server may have a file for each of the others" {
+  expect oddities(["s0=a s1=b s2=c", "s0=a s1=b s2=c", "s1=b s2=c"]) == "s0:[2]"
+}
+
+test "one file may be both the server's own and the one that all have" {
+  expect oddities(["s0.pem=a", "s0.pem=a s1.pem=a", "s0.pem=a s2.pem=a"]) == ""
+}
+
+test "an unreadable folder that's named after its server casts no vote" {
+  expect oddities(["s0/key=a", "s1?", "s2?"]) == ""
+}
+
 table Word | text: Str {
   own      | "@"
   first    | "s0"

@@ -1,6 +1,7 @@
 // Lines up servers' trees, with a row for each path that any of them has.
 import parallel
-import ./masking
+import ./identity
+import ./masking { Masks }
 import ./server { Server, TreePath, Value, Version }
 import ./vote { Choice }
 
@@ -8,18 +9,48 @@ import ./vote { Choice }
 pub data Row { path: TreePath, versions: List<Version>, ballots: List<Choice?> }
 
 pub fn line_up(servers: [Frozen<Server>]) -> List<Row> {
+  renamed = masking.path_masks(servers)
   var paths = Set<TreePath>()
-  for member in servers {
+  for at, member in servers {
     for path, _ in member.entries {
-      if not path.is_empty() { paths.add(path) }
+      if not path.is_empty() { paths.add(renamed[at].get(path) else path) }
     }
   }
 
   parallel.map(paths.keys().sorted(), path => {
-    var copies = servers.map(member => member.entry_at(path).version())
+    var copies = copies_at(path, servers, renamed)
     masking.mask_copies(edit copies, servers)
     row_of(path, copies)
   })
+}
+
+// On web1, the file web1.pem fits two rows: "web1.pem" and "{name}.pem". It belongs to one, and
+// stands in for the other only if most of the rest have something there. So it's neither an extra
+// file in that row nor a missing one.
+fn copies_at(path: [u8], servers: [Frozen<Server>], renamed: [Masks]) -> List<Version?> {
+  is_masked = path.has(identity.fence)
+  var copies = List<Version?>(), stand_ins = List<Size>(), checked = 0, holders = 0
+  for at, member in servers {
+    own_path = if is_masked { member.identity.unmask(path) } else { path }
+    held = member.entry_at(own_path).version()
+    if held is some(version) {
+      is_present = version.value != :absent
+      if is_present and renamed[at].has(own_path) != is_masked {
+        stand_ins.push(at)
+      } else {
+        checked += 1
+        if is_present { holders += 1 }
+      }
+    }
+
+    copies.push(held)
+  }
+
+  if not vote.is_majority(holders, checked) {
+    for at in stand_ins { copies[at] = Version { value: :absent } }
+  }
+
+  copies
 }
 
 fn row_of(path: [u8], copies: [Version?]) -> Row {
