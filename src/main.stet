@@ -1,6 +1,7 @@
 import cli
 import io
 import system
+import ./facts { Facts }
 import ./identity { Identity }
 import ./report
 import ./scan { Source }
@@ -11,6 +12,7 @@ import ./survey { Survey }
 // there are no findings but something couldn't be read.
 data Options {
   servers: Folders,  // a folder of one server's files, named after that server
+  facts: cli.File?,  // a CSV file of other values to mask, with a row for each server
   tolerance: Size?,  // the most paths at which parts of one group may differ
 }
 
@@ -21,7 +23,15 @@ Options is cli.Cli { servers as "SERVER" }
 // A mistake in what the user asked for.
 type Refusal { message: Text }
 
-fn source_of(operand: cli.File) -> Source {
+fn read_facts(named: cli.File?) -> Facts {
+  file = named else return Facts()
+  text = io.read_text(file.path())
+  facts.parse(text) catch problem {
+    fail Refusal { message: "{file.text()}: {problem.message()}" }
+  }
+}
+
+fn source_of(operand: cli.File, known: Facts) -> Source {
   // A folder that's there but can't be examined is surveyed, and reported as unreadable.
   is_folder = (io.stat(operand.path())?.kind == :folder) catch _ { true }
   if not is_folder { fail Refusal { message: "{operand.text()} isn't a folder" } }
@@ -32,15 +42,15 @@ fn source_of(operand: cli.File) -> Source {
     fail Refusal { message: "{operand.text()} isn't named after a server" }
   }
 
-  Source { name, identity: Identity(name), folder: operand.path() }
+  Source { name, identity: Identity(name, known.get(name) else []), folder: operand.path() }
 }
 
 fn last_name(path: Str) -> Text {
   path.split('/').filter(name => not name.is_empty()).last() else ""
 }
 
-fn sources_of(operands: [cli.File]) -> List<Source> {
-  sources = operands.map(operand => source_of(operand))
+fn sources_of(operands: [cli.File], known: Facts) -> List<Source> {
+  sources = operands.map(operand => source_of(operand, known))
   var names = Set<Text>()
   for source in sources {
     if names.has(source.name) {
@@ -58,7 +68,7 @@ fn exit_code(surveyed: Survey) -> u8 {
 }
 
 fn run(options: Options) -> u8 {
-  servers = scan.scan_all(sources_of(options.servers))
+  servers = scan.scan_all(sources_of(options.servers, read_facts(options.facts)))
   surveyed = survey.of(servers, options.tolerance)
   io.write_stdout(report.render(surveyed))
   exit_code(surveyed)

@@ -113,3 +113,19 @@ test "a server has to be a folder, with a name of its own" with scenarios {
     expect run_command("--tolerance -1 w1").exit_code == 2
   })
 }
+
+test "--facts masks each server's own address, and no other" with scenarios {
+  with_servers("w1 w2 w3 w4", () => {
+    write_file("facts.csv", "server,ip\nw1,10.0.0.1\nw2,10.0.0.2\nw3,10.0.0.3\nw4,10.0.0.4\n")
+    for n in 1..=4 { put("w{n}", "hosts", "10.0.0.{n} w{n}") }
+    expect run_command("w1 w2 w3 w4").stdout.contains("1 disputed path")
+    expect run_command("--facts facts.csv w1 w2 w3 w4").exit_code == 0
+
+    put("w4", "hosts", "10.0.0.1 w4")
+    expect run_command("--facts facts.csv w1 w2 w3 w4").stdout
+      .ends_with("w4\n      hosts: contents differ (consensus: 3 of 4)\n")
+
+    write_file("facts.csv", "server,ip\nw1,1\nw1,2\n")
+    expect run_command("--facts facts.csv w1") == refusal("facts.csv: w1 has two rows")
+  })
+}

@@ -1,0 +1,46 @@
+// Reads a CSV file of the other things that are expected to differ, such as addresses. The first
+// column names the server, and each of the others is a fact.
+import csv
+import ./identity { Fact, FactValue, Label }
+
+pub type Facts = Map<Text, List<Fact>>
+
+pub type Problem = malformed(csv.ParseError) | no_facts | bad_label(Text) | repeated_server(Text)
+
+pub fn Problem.message(self) -> Text {
+  match self {
+    :malformed(cause) => "{cause}"
+    :no_facts => "expected a heading such as server,address"
+    :bad_label(label) => "a column can't be called \"{label}\""
+    :repeated_server(name) => "{name} has two rows"
+  }
+}
+
+pub fn parse(text: Str) -> Facts {
+  read_rows(text) catch csv.ParseError(cause) { fail Problem.malformed(cause) }
+}
+
+fn read_rows(text: Str) -> Facts {
+  var reader = csv.named_reader(text, ',')
+  if reader.names.size < 2 { fail Problem.no_facts }
+  var labels = List<Label>()
+  for heading in reader.names[1..] {
+    label = Label.of(heading.trim()) else fail Problem.bad_label(heading)
+    if label is "name" | "fqdn" or labels.has(label) { fail Problem.bad_label(heading) }
+    labels.push(label)
+  }
+
+  var facts = Facts()
+  while reader.next() {
+    name = reader.row[0].trim()
+    if facts.has(name) { fail Problem.repeated_server(name) }
+    edit own = facts.get_or_insert(name, [])
+    for at, label in labels {
+      if FactValue.of(reader.row[at + 1].trim().bytes) is some(value) {
+        own.push(Fact { label, value })
+      }
+    }
+  }
+
+  facts
+}
