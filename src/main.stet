@@ -1,24 +1,32 @@
 import cli
+import glob
 import io
 import system
 import ./facts { Facts }
 import ./identity { Identity }
 import ./report
-import ./scan { Source }
+import ./scan { Scope, Source }
 import ./survey { Survey }
 
 // Groups servers by their configuration files, and reports those that stray from their peers.
 // Exits with 0 if all agree, 1 if there are findings, 2 if the survey couldn't be made, and 3 if
 // there are no findings but something couldn't be read.
 data Options {
-  servers: Folders,  // a folder of one server's files, named after that server
-  facts: cli.File?,  // a CSV file of other values to mask, with a row for each server
-  tolerance: Size?,  // the most paths at which parts of one group may differ
+  servers: Folders,       // a folder of one server's files, named after that server
+  facts: cli.File?,       // a CSV file of other values to mask, with a row for each server
+  ignore: List<Pattern>,  // leave these paths out, written as in .gitignore
+  varies: List<Pattern>,  // compare only the presence and mode of these files
+  tolerance: Size?,       // the most paths at which parts of one group may differ
 }
 
 type Folders = List<cli.File> where it.size > 0
 
-Options is cli.Cli { servers as "SERVER" }
+type Pattern = Text
+  where glob.GitPattern.parse(it.trim_prefix("!")) is not none, "isn't a valid pattern"
+
+Options is cli.Cli {
+  servers as "SERVER", ignore as "--ignore PATTERN", varies as "--varies PATTERN"
+}
 
 // A mistake in what the user asked for.
 type Refusal { message: Text }
@@ -68,7 +76,8 @@ fn exit_code(surveyed: Survey) -> u8 {
 }
 
 fn run(options: Options) -> u8 {
-  servers = scan.scan_all(sources_of(options.servers, read_facts(options.facts)))
+  sources = sources_of(options.servers, read_facts(options.facts))
+  servers = scan.scan_all(sources, Scope(options.ignore, options.varies))
   surveyed = survey.of(servers, options.tolerance)
   io.write_stdout(report.render(surveyed))
   exit_code(surveyed)

@@ -129,3 +129,25 @@ test "--facts masks each server's own address, and no other" with scenarios {
     expect run_command("--facts facts.csv w1") == refusal("facts.csv: w1 has two rows")
   })
 }
+
+test "--ignore leaves paths out, even unreadable ones" with scenarios {
+  with_servers("w1 w2 w3", () => {
+    put("w1", "motd.bak", "")
+    put("w2 w3", "cache/index", "")
+    deny("w3/cache")
+    expect run_command("--ignore '*.bak' --ignore cache/ w1 w2 w3").exit_code == 0
+    expect run_command("--ignore '*.bak' w1 w2 w3").exit_code == 1
+    expect run_command("--ignore '*.bak' --ignore '!motd*' --ignore cache/ w1 w2 w3").exit_code == 1
+    expect run_command("--ignore '[a' w1").exit_code == 2
+  })
+}
+
+test "--varies excuses a file's contents, but not its absence" with scenarios {
+  with_servers("w1 w2 w3", () => {
+    put("w1", "host_key", "one")
+    put("w2", "host_key", "two")
+    expect run_command("--varies '*_key' w1 w2").exit_code == 0
+    expect run_command("--varies '*_key' w1 w2 w3").stdout
+      .ends_with("w3\n      host_key: missing (consensus: 2 of 3)\n")
+  })
+}

@@ -2,12 +2,29 @@
 import cores
 import file_details
 import file_trees { WalkEntry }
+import glob { Gitignore }
 import io
 import sha256
+import system
 import ./identity { Identity }
 import ./server { Digest, Entry, Server, SharedText, TreePath, Value, Version }
 
 pub data Source { name: Text, identity: Identity, folder: Path }
+
+// The paths to leave out, and the files whose contents to leave out.
+pub data Scope { ignored: Gitignore, varying: Gitignore }
+
+pub fn Scope.new(ignored: [Text] = [], varying: [Text] = []) -> Scope {
+  Scope {
+    ignored: glob.parse_gitignore(ignored.join("\n")),
+    varying: glob.parse_gitignore(varying.join("\n")),
+  }
+}
+
+fn covers(patterns: Gitignore, found: WalkEntry) -> Bool {
+  is_folder = found.event is :found(:folder) | :failed(_)
+  patterns.ignores(system.decode_file_name(found.relative_path), is_folder)
+}
 
 // Most servers have the same files, so each distinct text is kept only once.
 type Fleet { servers: List<Frozen<Server>> = [], texts: Map<Digest, SharedText> = Map() }
@@ -22,15 +39,16 @@ fn Fleet.add(edit self, take scanned: Server) {
   @servers.push(Frozen.of(scanned))
 }
 
-pub fn scan_all(sources: [Source]) -> List<Frozen<Server>> {
-  cores.fold(sources, :in_order, Fleet {}, source => scan_one(source), Fleet.add).servers
+pub fn scan_all(sources: [Source], scope: Scope) -> List<Frozen<Server>> {
+  cores.fold(sources, :in_order, Fleet {}, source => scan_one(source, scope), Fleet.add).servers
 }
 
-fn scan_one(source: Source) -> Server {
+fn scan_one(source: Source, scope: Scope) -> Server {
   var entries = Map<TreePath, Entry>()
   file_trees.walk_in(io.Folder.open_to_read(source.folder), found => {
+    if covers(scope.ignored, found) { return :skip }
     entry: Entry? = match found.event {
-      :found(_) => examine(found) catch e { :unreadable(e.reason) }
+      :found(_) => examine(found, scope) catch e { :unreadable(e.reason) }
       :failed(reason) => :unreadable(reason)
       :leaving(..) => none
     }
@@ -45,9 +63,10 @@ fn scan_one(source: Source) -> Server {
 }
 
 // Returns none if it has been removed since its folder was listed.
-fn examine(found: WalkEntry) -> Entry? {
+fn examine(found: WalkEntry, scope: Scope) -> Entry? {
   metadata = try file_trees.metadata_of(found)
   value: Value = match metadata.kind {
+    :file if covers(scope.varying, found) => :varying_file(metadata.mode)
     :file => return :checked(read_file(try file_trees.open_entry(found)))
     :folder => :folder(metadata.mode)
     :link => :link(file_trees.link_target_of(found))

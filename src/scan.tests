@@ -12,7 +12,7 @@ fn Entry.value(self) -> Value? {
 }
 
 fn scan_web1() -> Server {
-  scan_all([Source { name: "web1", identity: Identity("web1"), folder: "web1" }])[0].value
+  scan_all([Source { name: "web1", identity: Identity("web1"), folder: "web1" }], Scope())[0].value
 }
 
 test "contents, modes and kinds are recorded" {

@@ -11,6 +11,7 @@ pub type Mode = Int where 0 <= it <= 0o7777
 pub type Value =
   | absent
   | file(mode: Mode, digest: Digest)
+  | varying_file(mode: Mode)  // Its contents are expected to differ, so they aren't read.
   | folder(mode: Mode)
   | link(target: List<u8>)
   | special(kind: FileKind, mode: Mode, major: Int, minor: Int)

@@ -40,7 +40,7 @@ fn octal(mode: Mode) -> Text { mode.to_radix(8, 4) }
 pub fn outline(value: Value) -> Text {
   match value {
     :absent => "absent"
-    :file(mode, _) => "file {octal(mode)}"
+    :file(mode, _) | :varying_file(mode) => "file {octal(mode)}"
     :folder(mode) => "folder {octal(mode)}"
     :link(target) => "link to {printable(target)}"
     :special(kind, mode, major, minor) => {
