@@ -17,6 +17,8 @@ data Options {
   ignore: List<Pattern>,  // leave these paths out, written as in .gitignore
   varies: List<Pattern>,  // compare only the presence and mode of these files
   tolerance: Size?,       // the most paths at which parts of one group may differ
+  consensus: Bool,        // also list each group's consensus for every path
+  diff: Bool,             // show how deviant text files differ, which may print secrets
 }
 
 type Folders = List<cli.File> where it.size > 0
@@ -79,7 +81,8 @@ fn run(options: Options) -> u8 {
   sources = sources_of(options.servers, read_facts(options.facts))
   servers = scan.scan_all(sources, Scope(options.ignore, options.varies))
   surveyed = survey.of(servers, options.tolerance)
-  io.write_stdout(report.render(surveyed))
+  detail = report.Detail { consensus: options.consensus, diffs: options.diff }
+  io.write_stdout(report.render(surveyed, detail))
   exit_code(surveyed)
 }
 

@@ -151,3 +151,29 @@ test "--varies excuses a file's contents, but not its absence" with scenarios {
       .ends_with("w3\n      host_key: missing (consensus: 2 of 3)\n")
   })
 }
+
+test "contents are shown only with --diff" with scenarios {
+  with_servers("w1 w2 w3", () => {
+    for n in 1..=3 { put("w{n}", "motd", "w{n}\n\tsecret {n / 3}\n") }
+    expect not run_command("--consensus w1 w2 w3").stdout.contains("secret")
+    expected = """
+      motd: contents differ (consensus: 2 of 3)
+              @@ -1,2 +1,2 @@
+               \{name}
+              -\tsecret 0
+              +\tsecret 1
+
+      """
+    expect run_command("--diff w1 w2 w3").stdout.ends_with(expected)
+  })
+}
+
+test "--consensus lists every path's" with scenarios {
+  with_servers("w1 w2 w3", () => {
+    put("w1 w2", "y", "")
+    put("w1", "z", "")
+    listed = run_command("--consensus w1 w2 w3").stdout
+    expect listed.count("(3 of 3)") == 8
+    expect listed.ends_with("    y: file 0644 #e3b0c442 (2 of 3)\n    z: absent (2 of 3)\n")
+  })
+}

@@ -1,4 +1,5 @@
 // Lays a survey out for a person to read.
+import diff
 import io
 import unicode/wrapping
 import ./cluster { Neighbor }
@@ -9,10 +10,13 @@ import ./wording { printable }
 
 const width = 100
 
-type Report { text: Text = "" }
+// What to show beyond the findings. Diffs are optional because configuration can hold secrets.
+pub data Detail { consensus: Bool, diffs: Bool }
 
-pub fn render(surveyed: Survey) -> Text {
-  var report = Report {}
+type Report { detail: Detail, text: Text = "" }
+
+pub fn render(surveyed: Survey, detail: Detail) -> Text {
+  var report = Report { detail }
   report.add_summary(surveyed)
   for at, group in surveyed.groups { report.add_group(at + 1, group) }
   report.add_loners(surveyed.loners)
@@ -77,6 +81,18 @@ fn Report.add_group(edit self, number: Int, group: Group) {
 
   if not found.disputes.is_empty() { @heading(1, "Disputed paths, with no consensus") }
   for dispute in found.disputes { @add_dispute(group, dispute) }
+
+  if @detail.consensus { @add_consensus(found.consensus) }
+}
+
+fn Report.add_consensus(edit self, consensus: [Consensus]) {
+  @heading(1, "Consensus")
+  for agreed in consensus {
+    @line(
+      2,
+      "{printable(agreed.path)}: {wording.identify(agreed.version.value)} ({agreed.support} of {agreed.checked})",
+    )
+  }
 }
 
 fn describe_neighbor(neighbor: Neighbor) -> Text {
@@ -91,6 +107,20 @@ fn Report.add_deviation(edit self, deviation: Deviation) {
   agreed = deviation.from
   difference = wording.difference(agreed.version.value, deviation.camp.version.value)
   @line(3, "{printable(agreed.path)}: {difference} {describe_support(agreed)}")
+  if @detail.diffs
+      and agreed.version.text is some(usual)
+      and deviation.camp.version.text is some(odd) {
+    @add_diff(usual.value, odd.value)
+  }
+}
+
+fn Report.add_diff(edit self, usual: [u8], odd: [u8]) {
+  hunks = diff.unified(usual, odd, context: 1)
+  for line in hunks.split('\n') {
+    if not line.is_empty() {
+      @line(4, line.split('\t').map(part => printable(part)).join("\t"))
+    }
+  }
 }
 
 // The server with the most deviations comes first.
