@@ -31,7 +31,7 @@ fn copies_at(path: [u8], servers: [Frozen<Server>], renamed: [Masks]) -> List<Ve
   is_masked = path.has(identity.fence)
   var copies = List<Version?>(), stand_ins = List<Size>(), checked = 0, holders = 0
   for at, member in servers {
-    own_path = if is_masked { member.identity.unmask(path) } else { path }
+    own_path = if is_masked { member.identity.unmask(path) } else { copy path }
     held = member.entry_at(own_path).version()
     if held is some(version) {
       is_present = version.value != :absent
