@@ -177,3 +177,11 @@ test "--consensus lists every path's" with scenarios {
     expect listed.ends_with("    y: file 0644 #e3b0c442 (2 of 3)\n    z: absent (2 of 3)\n")
   })
 }
+
+test "a file that differs everywhere doesn't list the whole group" with scenarios {
+  with_servers("w1 w2 w3 w4 w5 w6 w7", () => {
+    for n in 1..=6 { put("w{n}", "key", "{n}") }
+    expect run_command("w1 w2 w3 w4 w5 w6 w7").stdout
+      .ends_with("key\n      file 0644, one of a kind: each of 6 servers\n      absent: w7\n")
+  })
+}

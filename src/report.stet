@@ -6,9 +6,13 @@ import ./cluster { Neighbor }
 import ./findings { Camp, Consensus, Deviation, Dispute }
 import ./rollouts
 import ./survey { Gap, Group, Loner, Survey }
+import ./vote
 import ./wording { printable }
 
 const width = 100
+
+// This many servers are always worth naming.
+const few = 5
 
 // What to show beyond the findings. Diffs are optional because configuration can hold secrets.
 pub data Detail { consensus: Bool, diffs: Bool }
@@ -154,7 +158,10 @@ fn Report.add_rollout(edit self, group: Group, changes: [Deviation]) {
 fn Report.add_dispute(edit self, group: Group, dispute: Dispute) {
   @line(2, printable(dispute.path))
   for label, camps in dispute.camps.sorted_by(camp => -camp.servers.size).group_by(describe_camp) {
-    @wrapped(3, "{label}: {names_of(group, camps.flat_map(camp => camp.servers))}")
+    servers = camps.flat_map(camp => camp.servers)
+    is_most_of_many = servers.size > few and vote.is_majority(servers.size, group.names.size)
+    who = if is_most_of_many { "each of {servers.size} servers" } else { names_of(group, servers) }
+    @wrapped(3, "{label}: {who}")
   }
 }
 
