@@ -87,6 +87,8 @@ fn run(options: Options) -> u8 {
 }
 
 fn main() -> u8 {
+  claim never uses files except [files.read]
+
   options = cli.read<Options>("odd-server-out") catch e { return cli.report(e) }
   run(options) catch failure {
     match failure {

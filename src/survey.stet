@@ -30,6 +30,25 @@ fn in_name_order(servers: [Frozen<Server>]) -> List<Frozen<Server>> {
   servers.sorted_by(member => member.name[..])
 }
 
+pub proof fn order_never_matters(a: [Frozen<Server>], b: [Frozen<Server>], tolerance: Size?) {
+  require is_permutation(a, b)
+  require every i, x in a {
+    every j, y in a { i == j or x.name != y.name }
+  }
+
+  claim if of(a, tolerance) returns one {
+    if of(b, tolerance) returns other { identical(one, other) }
+  }
+
+  spec first = in_name_order(a)
+  spec second = in_name_order(b)
+  permutation_transitive(first, a, b)
+  permutation_transitive(first, b, second)
+  permutation_transitive(second, b, a)
+  permutation_all_pairs(second, a, (x, y) => x.name != y.name)
+  permutation_sorted(first, second, (x, y) => x.name < y.name)
+}
+
 fn analyze(servers: [Frozen<Server>], tolerance: Size?) -> Survey {
   limit = tolerance else cluster.default_tolerance(median_path_count(servers))
   var survey = Survey { gaps: servers.flat_map(member => gaps_of(member.value)) }
