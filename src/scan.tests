@@ -69,3 +69,10 @@ test "whichever call fails, each path is either right or unreadable" {
     expect damaged.entry_at(path) is :unreadable(_) or damaged.entry_at(path) == entry
   }
 }
+
+test "a folder that can't be listed, or can't be searched, hides what's in it" {
+  put("web1/etc/ssh/config", "")
+  folder: Path = if each(true, false) { "web1" } else { "web1/etc" }
+  file_details.chmod(folder, each(0o000, 0o100, 0o400))
+  expect scan_web1().entry_at("etc/ssh/config") == :unreadable(:denied)
+}

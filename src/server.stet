@@ -31,22 +31,17 @@ pub fn Entry.version(take self) -> Version? {
 // A path below a server's folder, as bytes, since it needn't be UTF-8. The folder's own is empty.
 pub type TreePath = List<u8>
 
-pub fn parent_of(path: [u8]) -> [u8]? {
-  if path.is_empty() { none } else { path[..path.find_last('/') else 0] }
-}
-
+// `entries` has the folders above each of its paths too.
 pub data Server { name: Text, identity: Identity, entries: Map<TreePath, Entry> }
 
-// A path that wasn't found is absent only if the nearest thing above it could be read.
+// A path that wasn't found is absent only if all that's above it could be read.
 pub fn Server.entry_at(self, path: [u8]) -> Entry {
   if @entries.get(path) is some(entry) { return entry }
-  var rest = path
-  while parent_of(rest) is some(parent) {
-    match @entries.get(parent) {
-      some(:unreadable(reason)) => return :unreadable(reason)
-      some(:checked(_)) => break
-      none => rest = parent
-    }
+  if @entries.get(path[..0]) is some(:unreadable(reason)) { return :unreadable(reason) }
+  for end, byte in path {
+    if byte != '/' { continue }
+    above = @entries.get(path[..end]) else break
+    if above is :unreadable(_) { return above }
   }
 
   :checked(Version { value: :absent })
