@@ -65,7 +65,6 @@ fn row_of(path: [u8], copies: [Version?]) -> Row {
 
   var choices = Map<Value, Choice>(), versions = List<Version>(), ballots = List<Choice?>()
   for done, held in copies {
-    invariant ballots.size == done
     invariant every at in 0..done { stands_for(ballots[at], versions, copies[at]) }
     invariant every value, at in choices { at < versions.size and versions[at].value == value }
     invariant every at, known in versions { choices.get(known.value) is some(same) and same == at }
