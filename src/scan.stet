@@ -80,6 +80,9 @@ fn examine(found: WalkEntry, scope: Scope) -> Entry? {
 }
 
 fn read_file(file: io.File) -> Version {
+  // Masking relies on this, since a NUL could pass for part of a mask.
+  claim if succeeds and result.text is some(kept) { not kept.value.has(0) }
+
   // Something else may have taken the name since it was looked up.
   metadata = file_details.metadata_of(file)
   if metadata.kind != :file { fail file.error(:changed) }

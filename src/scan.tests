@@ -1,4 +1,5 @@
 import system { FakeDisk }
+import ./samples
 
 with Fs, Disk, FileInfo, FileControl = FakeDisk.new()
 
@@ -32,6 +33,21 @@ test "only the digest of a binary file is kept" {
   put("web1/etc/blob", [1, 0, 2])
   expect scan_web1().entry_at("etc/blob")
     == :checked(Version { value: :file(0o644, sha256.sha256([1, 0, 2])) })
+}
+
+// These files take several reads.
+test "one NUL makes a long file binary, wherever it is" {
+  var contents = List.filled(300_000, u8('x'))
+  contents[each(0, 150_000, 299_999)] = 0
+  put("web1/etc/blob", contents)
+  expect scan_web1().entry_at("etc/blob")
+    == :checked(Version { value: :file(0o644, sha256.sha256(contents)) })
+}
+
+test "a long text is kept whole" {
+  contents = "a line of text\n".repeat(20_000)
+  put("web1/etc/long", contents)
+  expect scan_web1().entry_at("etc/long") == :checked(samples.text_file(contents))
 }
 
 test "a link is recorded and not followed" {

@@ -50,6 +50,13 @@ ln -s fleet/s2 s2
 expect_exit 1 "$PROGRAM" fleet/s3/. s2 fleet/s1/etc/..
 diff expected out
 
+# Making a device takes privileges, so these two servers are both /dev. Reading zero would never end.
+ln -s /dev d1
+ln -s /dev d2
+expect_exit 0 "$PROGRAM" --consensus --ignore '*' --ignore '!null' --ignore '!zero' d1 d2
+expect_text out 'null: char device 1:3 0666 (2 of 2)'
+expect_text out 'zero: char device 1:5 0666 (2 of 2)'
+
 expect_exit 2 sh -c '"$PROGRAM" fleet/* > /dev/full'
 
 expect_exit 0 "$PROGRAM" --help
