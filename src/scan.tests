@@ -84,6 +84,11 @@ test "whichever call fails, each path is either right or unreadable" {
   for path, entry in scan_web1().entries {
     expect damaged.entry_at(path) is :unreadable(_) or damaged.entry_at(path) == entry
   }
+
+  // `entry_at` only finds an unreadable folder if those above it were recorded.
+  for path, _ in damaged.entries {
+    if path.cut_last('/') is (parent, some(_)) { expect damaged.entries.has(parent) }
+  }
 }
 
 test "a folder that can't be listed, or can't be searched, hides what's in it" {

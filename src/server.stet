@@ -34,8 +34,30 @@ pub type TreePath = List<u8>
 // `entries` has the folders above each of its paths too.
 pub data Server { name: Text, identity: Identity, entries: Map<TreePath, Entry> }
 
+pub spec fn Server.has_every_parent(self) -> Bool {
+  every path, _ in @entries {
+    every end, byte in path { byte != '/' or @entries.has(path[..end]) }
+  }
+}
+
+// The server's own folder, or another on the way to `path`, couldn't be read.
+pub spec fn Server.is_hidden(self, path: [u8]) -> Bool {
+  @entries.get(path[..0]) is some(:unreadable(_)) or any end, byte in path {
+    byte == '/' and @entries.get(path[..end]) is some(:unreadable(_))
+  }
+}
+
 // A path that wasn't found is absent only if all that's above it could be read.
 pub fn Server.entry_at(self, path: [u8]) -> Entry {
+  claim if @entries.get(path) is some(found) { result == found }
+  claim if not @entries.has(path) and not @is_hidden(path) {
+    result is :checked(version) and version.value is :absent
+  }
+
+  claim if not @entries.has(path) and @is_hidden(path) and @has_every_parent() {
+    result is :unreadable(_)
+  }
+
   if @entries.get(path) is some(entry) { return entry }
   if @entries.get(path[..0]) is some(:unreadable(reason)) { return :unreadable(reason) }
   for end, byte in path {
