@@ -73,14 +73,50 @@ fn choose_masks(documents: [Document], separator: u8) -> List<Masks> {
 // Returns the paths of each server that are named after it, such as ssl/web1.pem.
 pub fn path_masks(servers: [Frozen<Server>]) -> List<Masks> {
   listings = servers.map(member => member.entries.keys().join([0]))
-  choose_masks(
-    List.filled_by(servers.size, at => Document {
-      server: at,
-      owner: servers[at].identity,
-      text: listings[at],
-    }),
-    0,
-  )
+  documents = List.filled_by(servers.size, at => Document {
+    server: at,
+    owner: servers[at].identity,
+    text: listings[at],
+  })
+
+  var chosen = choose_masks(documents, 0)
+  reach = reach_of_masks(chosen, servers)
+  for at, edit masks in chosen {
+    for masked, _ in reach {
+      path = servers[at].identity.unmask(masked)
+      if is_better_mask(masked, path, masks, reach, servers) { masks[path] = masked }
+    }
+  }
+
+  chosen
+}
+
+// How many servers have each masked path, once their own facts are filled in.
+type Reach = Map<List<u8>, Size>
+
+fn reach_of_masks(chosen: [Masks], servers: [Frozen<Server>]) -> Reach {
+  var reach = Reach()
+  for masks in chosen {
+    for _, masked in masks {
+      if reach.has(masked) { continue }
+      reach[masked] = servers.count(member => member.entries.has(member.identity.unmask(masked)))
+    }
+  }
+
+  reach
+}
+
+// By itself, web1 takes web1-to-web1 for "{name}-to-{name}". Its peers may show that it's their
+// "{name}-to-web1". A path that was left as written yields only to a mask that every server has.
+fn is_better_mask(
+  masked: [u8],
+  path: [u8],
+  masks: Masks,
+  reach: Reach,
+  servers: [Frozen<Server>],
+) -> Bool {
+  if masks.get(path) is some(current) { return reach[masked] > reach[current] }
+  reach[masked] == servers.size and not servers.all(member => member.entries.has(path))
 }
 
 fn with_masked_lines(text: [u8], masks: Masks) -> List<u8> {

@@ -81,6 +81,20 @@ test "one file may be both the server's own and the one that all have" {
   expect oddities(["s0.pem=a", "s0.pem=a s1.pem=a", "s0.pem=a s2.pem=a"]) == ""
 }
 
+test "one path may name its own server and another" {
+  expect oddities(["s0-to-s0=a", "s1-to-s0=a"]) == ""
+  expect oddities(["s0/s0=a", "s1/s0=a", "s2/s0=b"]) == `{name}/s0:[2]`
+}
+
+test "two servers' own paths may happen to be spelled alike" {
+  expect oddities(["s0-s0=a s0-s1=a", "s0-s1=a s1-s1=a", "s0-s2=a s2-s1=a"]) == ""
+}
+
+test "a server's file isn't blamed for fitting another server's stray" {
+  expect oddities(["s0-s0=a", "s1-s1=a s1-s0=a", "s2-s2=a", "s3-s3=a", "s4-s4=a"])
+    == `{name}-s0:[1]`
+}
+
 test "an unreadable folder that's named after its server casts no vote" {
   expect oddities(["s0/key=a", "s1?", "s2?"]) == ""
 }
@@ -101,6 +115,15 @@ fn file_of(words: [Word], number: Int, between: Str = "") -> Text {
 test "copies made from one template agree" (template: List<Word>) {
   between = each(":", ";")
   trees = List.filled_by(each(2..=5), number => file_of(template, number, between))
+  expect oddities(trees.map(tree => tree[..])) == ""
+}
+
+// Some server has to be one that the paths don't list, or none would show what the template is.
+test "paths made from one template agree" (templates: [List<Word>; 2]) {
+  trees = List.filled_by(each(3..=5), number => {
+    templates.map(words => "{file_of(words, number, ":").replace("=", ":")}=a").join(" ")
+  })
+
   expect oddities(trees.map(tree => tree[..])) == ""
 }
 

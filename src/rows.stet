@@ -13,7 +13,7 @@ pub fn line_up(servers: [Frozen<Server>]) -> List<Row> {
   var paths = Set<TreePath>()
   for at, member in servers {
     for path, _ in member.entries {
-      if not path.is_empty() { paths.add(renamed[at].get(path) else path) }
+      if not path.is_empty() { paths.add(row_path(path, renamed[at])) }
     }
   }
 
@@ -23,6 +23,9 @@ pub fn line_up(servers: [Frozen<Server>]) -> List<Row> {
     row_of(path, copies)
   })
 }
+
+// The row that one of a server's paths belongs to.
+fn row_path(own_path: [u8], renamed: Masks) -> [u8] { renamed.get(own_path) else own_path }
 
 // On web1, the file web1.pem fits two rows: "web1.pem" and "{name}.pem". It belongs to one, and
 // stands in for the other only if most of the rest have something there. So it's neither an extra
@@ -35,7 +38,7 @@ fn copies_at(path: [u8], servers: [Frozen<Server>], renamed: [Masks]) -> List<Ve
     held = member.entry_at(own_path).version()
     if held is some(version) {
       is_present = version.value != :absent
-      if is_present and renamed[at].has(own_path) != is_masked {
+      if is_present and row_path(own_path, renamed[at]) != path {
         stand_ins.push(at)
       } else {
         checked += 1
