@@ -51,40 +51,48 @@ pub fn Identity.mask(self, text: [u8]) -> List<u8> {
   masked
 }
 
-// Returns the masked text that this server's text and a peer's could both have been made from.
-pub fn Identity.common_template(self, text: [u8], peer: Identity, peer_text: [u8]) -> List<u8>? {
-  var template = List<u8>(), at = 0, peer_at = 0
-  while at < text.size and peer_at < peer_text.size {
-    if @fact_in_both(text, at, peer, peer_text, peer_at) is some((ours, theirs)) {
-      template.extend(mask_for(ours.label))
-      at += ours.value.size
-      peer_at += theirs.value.size
+// Reads one server's text from left to right.
+pub data Cursor { owner: read Identity, text: [u8], at: Size = 0 }
+
+// Returns the masked text that all of these texts could have been made from.
+pub fn common_template(take cursors: List<Cursor>) -> List<u8>? {
+  require not cursors.is_empty()
+
+  var template = List<u8>()
+  while cursors[0].text.get(cursors[0].at) is some(byte) {
+    if label_at_all(cursors) is some(label) {
+      template.extend(mask_for(label))
+      for edit cursor in cursors {
+        cursor.at += cursor.size_of_fact(label) else panic("all of them have it")
+      }
     } else {
-      if text[at] != peer_text[peer_at] { return none }
-      template.push(text[at])
-      at += 1
-      peer_at += 1
+      template.push(byte)
+      for edit cursor in cursors {
+        if cursor.text.get(cursor.at) != byte { return none }
+        cursor.at += 1
+      }
     }
   }
 
-  if at == text.size and peer_at == peer_text.size { template } else { none }
+  if cursors.all(cursor => cursor.at == cursor.text.size) { template } else { none }
 }
 
-fn Identity.fact_in_both(
-  self,
-  text: [u8],
-  at: Size,
-  peer: Identity,
-  peer_text: [u8],
-  peer_at: Size,
-) -> (Fact, Fact)? {
-  for ours in @facts {
-    if not is_word_at(text, at, ours.value) { continue }
-    theirs = peer.facts.first_where(fact => fact.label == ours.label) else continue
-    if is_word_at(peer_text, peer_at, theirs.value) { return (ours, theirs) }
+fn label_at_all(cursors: [Cursor]) -> Label? {
+  first = cursors[0]
+  for fact in first.owner.facts {
+    if is_word_at(first.text, first.at, fact.value)
+        and cursors[1..].all(cursor => cursor.size_of_fact(fact.label) is not none) {
+      return fact.label
+    }
   }
 
   none
+}
+
+// Returns none unless the server's own value for this label comes next.
+fn Cursor.size_of_fact(self, label: Str) -> Size? {
+  own = try @owner.facts.first_where(fact => fact.label == label)
+  if is_word_at(@text, @at, own.value) { own.value.size } else { none }
 }
 
 fn mask_for(label: [u8]) -> List<u8> { concat([[fence], label, [fence]]) }

@@ -1,7 +1,7 @@
 // Decides which mentions of a server's own name to mask. Masking them all would invent differences:
 // if every server says "ntp web1", then web1's line isn't about itself. So the peers decide.
 import sha256
-import ./identity { Identity }
+import ./identity { Cursor, Identity }
 import ./server { Server, Version }
 import ./vote
 
@@ -167,19 +167,39 @@ fn masked_texts(copies: [Version?], servers: [Frozen<Server>]) -> List<(Size, Li
 
 fn Document.fits(self, template: [u8]) -> Bool { @owner.unmask(template) == @text }
 
-// A template that fits a majority fits two neighbors in a circle, so only neighbors are tried.
-// In a tie, the one with the fewest masks wins.
+fn common_template(documents: [Document]) -> List<u8>? {
+  identity.common_template(documents.map(document => Cursor {
+    owner: document.owner,
+    text: document.text,
+  }))
+}
+
+// A template that fits a majority fits two neighbors in a circle, so neighbors are tried first.
 fn best_template(documents: [Document]) -> List<u8>? {
   var templates = Set<List<u8>>()
   for at, document in documents {
     next = documents[(at + 1) % documents.size]
     if document.text == next.text { templates.add(document.text) }
-    if document.owner.common_template(document.text, next.owner, next.text) is some(template) {
-      templates.add(template)
-    }
+    if common_template([document, next]) is some(template) { templates.add(template) }
   }
 
-  templates.keys().max_by(template => {
+  best = try most_fitting(templates.keys(), documents)
+
+  // Two servers in one rack can't tell a fixed word from their rack's name. More of them may.
+  example = documents.first_where(document => document.fits(best)) else return best
+  near_misses = documents.filter(document => {
+    not document.fits(best) and common_template([example, document]) is not none
+  })
+
+  if near_misses.is_empty() { return best }
+  alike = documents.filter(document => document.fits(best)) + near_misses
+  wider = common_template(alike) else return best
+  most_fitting([best, wider], documents)
+}
+
+// In a tie, the one with the fewest masks wins.
+fn most_fitting(templates: [List<u8>], documents: [Document]) -> List<u8>? {
+  templates.max_by(template => {
     (
       documents.count(document => document.fits(template)),
       -template.count(byte => byte == identity.fence),

@@ -4,8 +4,10 @@ import ./samples { fleet, sample }
 import ./wording { printable }
 
 // Lists each deviation as "path:[servers]", and each dispute as "path:disputed".
-fn oddities(trees: [Str]) -> Text {
-  found = findings.of(rows.line_up(fleet(trees)))
+fn oddities(trees: [Str]) -> Text { oddities_among(fleet(trees)) }
+
+fn oddities_among(servers: [Frozen<Server>]) -> Text {
+  found = findings.of(rows.line_up(servers))
   deviations = found.lone + found.shared + found.rollouts.flat_map(changes => changes)
   (
     deviations.map(odd => "{printable(odd.from.path)}:{odd.camp.servers}")
@@ -145,4 +147,50 @@ test "filling a server's facts into its vote gives back its file" (files: [List<
     voted = text_of(row.versions[ballot else panic("it's readable")]) else panic("it's text")
     expect servers[at].identity.unmask(voted) == trees[at][2..].replace(";", "\n").bytes
   }
+}
+
+type Place = north | south | east
+
+// Each server's file is the template, with its site for %, its rack for # and its name for @.
+fn placed_fleet(template: Str, places: [(Place, Place)]) -> List<Frozen<Server>> {
+  List.filled_by(places.size, number => {
+    (name, site, rack) = ("s{number}", places[number].0.name, places[number].1.name)
+    text = template.replace("%", site).replace("#", rack).replace("@", name)
+    sample(name, "f={text}", [
+      identity.Fact { label: "site", value: site.bytes },
+      identity.Fact { label: "rack", value: rack.bytes },
+    ])
+  })
+}
+
+test "a template is found though any two neighbors share a fact" {
+  places: List<(Place, Place)> = [
+    (:north, :north),
+    (:south, :north),
+    (:south, :south),
+    (:north, :south),
+  ]
+  var servers = placed_fleet("%,#,north,south", places)
+  expect oddities_among(servers) == ""
+
+  servers.push(sample("s4", "f=other"))
+  expect oddities_among(servers) == "f:[4]"
+}
+
+type Slot = site | rack | own | first | place(Place)
+type Places = List<(Place, Place)> where it.size <= 6
+
+test "copies made from one template agree, whatever facts they share" (
+  slots: List<Slot>,
+  places: Places,
+) {
+  words = slots.map(slot => match slot {
+    :site => "%"
+    :rack => "#"
+    :own => "@"
+    :first => "s0"
+    :place(place) => place.name
+  })
+
+  expect oddities_among(placed_fleet(words.join(each(",", ";")), places)) == ""
 }
