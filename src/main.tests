@@ -97,6 +97,29 @@ test "every kind of finding, in either order" with scenarios {
   })
 }
 
+test "a rollout doesn't blame a server for a change that couldn't be checked" with scenarios {
+  with_servers("w1 w2 w3 w4 w5 w6 w7", () => {
+    put("w1 w2 w3", "issue", "new")
+    put("w1 w2", "motd", "new")
+    deny("w3/motd")
+    deny("w7/motd")
+    expected = """
+        Possible unfinished rollout: 2 changes travel together on 3 of 7 servers
+          w1, w2, w3
+            issue: contents differ (consensus: 4 of 7)
+            motd: contents differ (consensus: 3 of 5)
+          w3 couldn't be checked for the change to
+            motd
+
+      Unreadable, so casting no vote
+        motd: access is denied
+          w3, w7
+
+      """
+    expect run_command("w1 w2 w3 w4 w5 w6 w7").stdout.ends_with(expected)
+  })
+}
+
 test "a survey with a gap doesn't pass as clean" with scenarios {
   with_servers("w1 w2", () => {
     deny("w2/motd")

@@ -152,6 +152,15 @@ fn Report.add_rollout(edit self, group: Group, changes: [Deviation]) {
       if rollouts.lacks(member, change) { @line(3, printable(change.from.path)) }
     }
   }
+
+  // Without this, the list above would blame a server at a path that couldn't be read.
+  for unchecked, alike in changes.group_by(
+    change => change.unchecked.filter(at => reached.has(at))
+  ) {
+    if unchecked.is_empty() { continue }
+    @wrapped(2, "{names_of(group, unchecked)} couldn't be checked for the change to")
+    for change in alike { @line(3, printable(change.from.path)) }
+  }
 }
 
 // Files that differ on every server share a line, so that one with an odd mode stands out.
