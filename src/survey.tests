@@ -1,6 +1,8 @@
 import random
 import ./findings { Deviation }
-import ./samples { fleet, sample }
+import ./model { Machines, Push, fleet_of }
+import ./samples { fleet }
+import ./wording { printable }
 
 test "each group has its own consensus" {
   web = "a=0 b=0 w1=0 w2=0 w3=0"
@@ -11,27 +13,6 @@ test "each group has its own consensus" {
   expect surveyed.groups[1].findings.is_unanimous()
   expect surveyed.loners == [Loner { name: "s5", nearest: none }]
   expect surveyed.gaps == [Gap { server: "s5", path: [], reason: :denied }]
-}
-
-// A generated server has few possible values at few paths, so that ties are common.
-type Cell = missing | first | second | linked | denied
-type Machines = List<[Cell; 4]> where it.size <= 12
-
-fn fleet_of(machines: Machines) -> List<Frozen<Server>> {
-  List.filled_by(machines.size, number => {
-    var tree = "a=0 b=0"
-    for path, cell in machines[number] {
-      tree.add(match cell {
-        :missing => ""
-        :first => " {path}=x"
-        :second => " {path}=y"
-        :linked => " {path}->x"
-        :denied => " {path}?"
-      })
-    }
-
-    sample("s{number}", tree)
-  })
 }
 
 test "the order of the servers changes nothing" (machines: Machines, seed: u64) {
@@ -46,33 +27,28 @@ test "every server is in exactly one place" (machines: Machines) {
   expect placed.sorted() == fleet_of(machines).map(member => member.name).sorted()
 }
 
-// The spec's rule, counted the slow way. Returns "server path" for each deviation.
-fn model_deviations(machines: Machines, names: [Text]) -> List<Text> {
-  var deviations = List<Text>()
-  for path in 0..4 {
-    cells = names.map(name => machines[name[1..].to_int() else panic("it's numbered")][path])
-    checked = cells.filter(cell => cell != :denied)
-    for winner in Cell.all {
-      if checked.count(cell => cell == winner) <= checked.count(cell => cell != winner) { continue }
-      for at, cell in cells {
-        if cell != :denied and cell != winner { deviations.push("{names[at]} {path}") }
-      }
-    }
-  }
-
-  deviations.sorted()
-}
-
-test "each deviation is found once, and nothing else is" (machines: Machines, tolerance: u8) {
-  for group in of(fleet_of(machines), Int(tolerance)).groups {
+fn check_findings(machines: Machines, tolerance: Size) {
+  for group in of(fleet_of(machines), tolerance).groups {
     found = group.findings
     together: List<Deviation> = found.shared + found.rollouts.flat_map(changes => changes)
     reported = (found.lone + together).flat_map(odd => {
-      odd.camp.servers.map(at => "{group.names[at]} {odd.from.path.utf8_lossy()}")
+      odd.camp.servers.map(at => "{group.names[at]} {printable(odd.from.path)}")
     })
 
-    expect reported.sorted() == model_deviations(machines, group.names)
+    expected = model.outcome_for(group.names, machines)
+    expect reported.sorted()
+      == expected.oddities.flat_map(odd => odd.servers.map(name => "{name} {odd.path}")).sorted()
+    expect found.disputes.map(dispute => printable(dispute.path)).sorted()
+      == expected.disputed.sorted()
     expect found.lone.all(odd => odd.camp.servers.size == 1)
     expect together.all(odd => odd.camp.servers.size > 1)
   }
+}
+
+test "each deviation is found once, and nothing else is" (machines: Machines, tolerance: u8) {
+  check_findings(machines, Int(tolerance))
+}
+
+test "that holds for changes that were pushed together too" (pushes: List<Push>, tolerance: u8) {
+  check_findings(model.machines_after(pushes), Int(tolerance))
 }

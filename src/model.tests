@@ -1,0 +1,118 @@
+// Fleets to generate, and the spec's rules for them, counted the slow way.
+import sha256
+import ./identity { Identity }
+import ./samples { text_file }
+import ./server { Entry, Server, TreePath, Value, Version }
+
+// A generated server has few possible values at few paths, so that ties are common. Servers with
+// the same cell should agree, even where it holds their own names.
+pub type Cell = missing | first | second | private | named | linked | named_link | denied
+pub type Folder = open | private | missing | denied
+pub data Machine { cells: [Cell; 6], folder: Folder }
+pub type Machines = List<Machine> where it.size <= 12
+
+// The path of each cell. `folder` is the state of d.
+const cell_paths: List<Text> = ["0", "1", "2", `{name}.key`, "d/4", `d/{name}`]
+
+// Independent cells seldom make a rollout, so this changes several paths on several servers.
+pub data Push { paths: List<Slot>, servers: List<Number>, cell: Cell }
+type Slot = Int where 0 <= it < 6
+type Number = Int where 0 <= it < 12
+
+pub fn machines_after(pushes: [Push]) -> Machines {
+  var machines = List.filled(12, Machine { cells: [Cell.first; 6], folder: :open })
+  for push in pushes {
+    for number in push.servers.first_items(4) {
+      for slot in push.paths.first_items(2) { machines[number].cells[slot] = push.cell }
+    }
+  }
+
+  machines
+}
+
+fn file_entry(cell: Cell, name: Str) -> Entry? {
+  match cell {
+    :missing => none
+    :first => :checked(text_file("x"))
+    :second => :checked(text_file("y"))
+    :private => :checked(Version { ..text_file("x"), value: :file(0o600, sha256.sha256("x")) })
+    :named => :checked(text_file("x\nhost {name}"))
+    :linked => :checked(Version { value: :link("x".bytes) })
+    :named_link => :checked(Version { value: :link("/{name}".bytes) })
+    :denied => :unreadable(:denied)
+  }
+}
+
+// The entries of one machine, other than those that are hidden or gone with their folder.
+fn entries_of(machine: Machine, name: Str) -> Map<Text, Entry> {
+  var entries = Map<Text, Entry>()
+  for path in ["a", "b", "c", "e"] { entries[path] = :checked(text_file("usual")) }
+  match machine.folder {
+    :open => entries["d"] = :checked(Version { value: :folder(0o755) })
+    :private => entries["d"] = :checked(Version { value: :folder(0o700) })
+    :denied => entries["d"] = :unreadable(:denied)
+    :missing => {}
+  }
+
+  for at, path in cell_paths {
+    if path.starts_with("d/") and machine.folder is :missing | :denied { continue }
+    if file_entry(machine.cells[at], name) is some(entry) { entries[path] = entry }
+  }
+
+  entries
+}
+
+// The servers are named s0, s1 and so on.
+pub fn fleet_of(machines: Machines) -> List<Frozen<Server>> {
+  List.filled_by(machines.size, number => {
+    name = "s{number}"
+    entries: List<(TreePath, Entry)> = entries_of(machines[number], name)
+      .map((path, entry) => (path.replace(`{name}`, name).into_bytes(), entry))
+    Frozen.of(Server { name, identity: Identity(name), entries: Map.of_pairs(entries) })
+  })
+}
+
+// What the machine should vote for. They're all given one name here, in place of masking.
+fn vote_of(machine: Machine, path: Str) -> Value? {
+  if path.starts_with("d/") and machine.folder == :denied { return none }
+  entry = entries_of(machine, `{name}`).get(path) else return :absent
+  if entry is :checked(version) { version.value } else { none }
+}
+
+// The `servers` have `found`, where `support` of the `checked` have `usual`.
+pub data Oddity {
+  path: Text,
+  servers: List<Text>,
+  found: Value,
+  usual: Value,
+  support: Size,
+  checked: Size,
+}
+
+pub data Outcome { oddities: List<Oddity> = [], disputed: List<Text> = [] }
+
+pub fn outcome_for(group: [Text], machines: Machines) -> Outcome {
+  var outcome = Outcome {}
+  for path in cell_paths + ["d"] {
+    votes = group.map(name => vote_of(machines[name[1..].to_int() else panic("no number")], path))
+    cast = votes.filter_map(vote => vote)
+    usual = cast.first_where(
+      value => cast.count(v => v == value) > cast.count(v => v != value)
+    ) else {
+      if not cast.is_empty() { outcome.disputed.push(path) }
+      continue
+    }
+
+    for found in Set.of(cast.filter(value => value != usual)) {
+      var servers = List<Text>()
+      for at, vote in votes {
+        if vote == found { servers.push(group[at]) }
+      }
+
+      support = cast.count(value => value == usual)
+      outcome.oddities.push(Oddity { path, servers, found, usual, support, checked: cast.size })
+    }
+  }
+
+  outcome
+}
