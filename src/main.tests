@@ -127,6 +127,39 @@ test "a survey with a gap doesn't pass as clean" with scenarios {
   })
 }
 
+test "the summary adds up all groups, and every loner and gap is listed" with scenarios {
+  with_servers("w1 w2 w3 d1 d2 d3", () => {
+    for file in "a b c d".words() { put("d1 d2 d3", file, "") }
+    put("w1 d1", "motd", "edited")
+    put("d1", "ntp", "edited")
+    put("x1", "one", "")
+    put("x2", "two", "")
+    for path in "w2/issue w2/group d3/issue".words() { deny(path) }
+    report = run_command("w1 w2 w3 d1 d2 d3 x1 x2").stdout
+    summary = """
+      Surveyed 8 servers and found 2 groups.
+        3 lone deviations
+        2 ungrouped servers
+        3 unreadable paths
+
+      """
+    ending = """
+      Ungrouped servers
+        x1: nearest is group 2, 8 paths apart
+        x2: nearest is group 2, 8 paths apart
+
+      Unreadable, so casting no vote
+        group: access is denied
+          w2
+        issue: access is denied
+          d3, w2
+
+      """
+    expect report.starts_with(summary)
+    expect report.ends_with(ending)
+  })
+}
+
 test "a server has to be a folder, with a name of its own" with scenarios {
   with_servers("w1 old/w1", () => {
     expect run_command("w1 w9") == refusal("w9 isn't a folder")

@@ -109,8 +109,22 @@ pub fn outcome_for(group: [Text], machines: Machines) -> Outcome {
         if vote == found { servers.push(group[at]) }
       }
 
+      // The only copy of a path has no peer to be masked against, so it's shown as it's written.
+      shown: Value = if found is :link(target) and cast.count(value => value != :absent) == 1 {
+        :link(target.replace(`{name}`, servers[0]))
+      } else {
+        found
+      }
+
       support = cast.count(value => value == usual)
-      outcome.oddities.push(Oddity { path, servers, found, usual, support, checked: cast.size })
+      outcome.oddities.push(Oddity {
+        path,
+        servers,
+        found: shown,
+        usual,
+        support,
+        checked: cast.size,
+      })
     }
   }
 
