@@ -25,7 +25,7 @@ pub data Findings {
 }
 
 pub fn Findings.is_unanimous(self) -> Bool {
-  @disputes.is_empty() and @consensus.all(agreed => agreed.support == agreed.checked)
+  @lone.is_empty() and @rollouts.is_empty() and @shared.is_empty() and @disputes.is_empty()
 }
 
 pub fn of(table: [Row]) -> Findings {

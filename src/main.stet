@@ -60,6 +60,13 @@ fn last_name(path: Str) -> Text {
 }
 
 fn sources_of(operands: [cli.File], known: Facts) -> List<Source> {
+  // The proof that order never matters relies on this.
+  claim if succeeds {
+    every i, a in result {
+      every j, b in result { i == j or a.name != b.name }
+    }
+  }
+
   sources = operands.map(operand => source_of(operand, known))
   var names = Set<Text>()
   for source in sources {
@@ -73,7 +80,18 @@ fn sources_of(operands: [cli.File], known: Facts) -> List<Source> {
   sources
 }
 
+spec fn has_something_to_show(surveyed: Survey) -> Bool {
+  surveyed.loners.size > 0 or any group in surveyed.groups {
+    found = group.findings
+    found.lone.size + found.rollouts.size + found.shared.size + found.disputes.size > 0
+  }
+}
+
 fn exit_code(surveyed: Survey) -> u8 {
+  claim (result == 1) == has_something_to_show(surveyed)
+  claim (result == 0) == (not has_something_to_show(surveyed) and surveyed.gaps.size == 0)
+  claim result is 0 | 1 | 3
+
   if surveyed.has_findings() { 1 } else if surveyed.gaps.is_empty() { 0 } else { 3 }
 }
 

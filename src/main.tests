@@ -120,6 +120,27 @@ test "a rollout doesn't blame a server for a change that couldn't be checked" wi
   })
 }
 
+test "any one finding makes the exit code 1, with or without a gap" with scenarios {
+  with_servers("w1 w2 w3 w4 w5", () => {
+    (servers, paths, finding) = each(
+      ("w1", "motd", "lone deviation"),
+      ("w1 w2", "motd", "shared deviation"),
+      ("w1 w2", "motd ntp", "possible unfinished rollout"),
+      ("w1 w2 w3 w4", "key", "disputed path"),
+      ("x1", "other", "ungrouped server"),
+    )
+
+    for path in paths.words() { put(servers, path, "odd") }
+    if finding == "disputed path" { put("w1 w2", "key", "odder") }
+    has_gap = each(false, true)
+    if has_gap { deny("w5/group") }
+    result = run_command(if servers == "x1" { "w1 w2 w3 w4 w5 x1" } else { "w1 w2 w3 w4 w5" })
+    gaps = if has_gap { "  1 unreadable path\n" } else { "" }
+    expect result.stdout.contains("group.\n  1 {finding}\n{gaps}\n")
+    expect result.exit_code == 1
+  })
+}
+
 test "a survey with a gap doesn't pass as clean" with scenarios {
   with_servers("w1 w2", () => {
     deny("w2/motd")
