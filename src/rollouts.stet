@@ -1,6 +1,6 @@
 // Finds the changes that travel together, which suggest an unfinished rollout.
 import graph
-import ./findings { Deviation }
+import ./findings { Blame, Deviation, times_in }
 import ./vote
 
 // Who has a change, and of whom that isn't known.
@@ -8,6 +8,14 @@ data Reach { carriers: List<Size>, unchecked: List<Size> }
 
 // Puts each change in one set. A set of one is a change that travels alone.
 pub fn bundle(changes: [Deviation]) -> List<List<Deviation>> {
+  claim every blame: Blame {
+    result.sum(set => times_in(set, blame)) == times_in(changes, blame)
+  }
+
+  claim every set in result {
+    set.size > 0 and every change in set { changes.has(change) }
+  }
+
   // Thousands of changes can have the same reach, so reaches are compared and not changes.
   var positions = Map<Reach, Size>()
   for change in changes {
@@ -24,9 +32,24 @@ pub fn bundle(changes: [Deviation]) -> List<List<Deviation>> {
   }
 
   labels = sets.labels(reaches.size)
-  changes
-    .group_by(change => labels[positions.get(reach_of(change)) else panic("it was added above")])
-    .values()
+  by_label =
+    changes.group_by(change => label_of(change, positions, labels) else panic("it was added above"))
+  prove every blame: Blame {
+    by_label.values().sum(set => times_in(set, blame)) == times_in(changes, blame)
+  } by {
+    sum_by_groups(
+      changes,
+      change => label_of(change, positions, labels) else 0,
+      by_label,
+      change => change.times(blame),
+    )
+  }
+
+  by_label.values()
+}
+
+fn label_of(change: Deviation, positions: Map<Reach, Size>, labels: [Size]) -> Size? {
+  labels[try positions.get(reach_of(change))]
 }
 
 fn reach_of(change: Deviation) -> Reach {

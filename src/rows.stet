@@ -8,6 +8,16 @@ import ./vote { Choice }
 // There's a ballot for each server, and a choice is a position in `versions`.
 pub data Row { path: TreePath, versions: List<Version>, ballots: List<Choice?> }
 
+pub spec fn Row.value_of(self, choice: Choice) -> Value? { @versions.get(choice)?.value }
+
+pub spec fn Row.vote_of(self, server: Int) -> Value? {
+  if 0 <= server < @ballots.size and @ballots[server] is some(choice) {
+    @value_of(choice)
+  } else {
+    none
+  }
+}
+
 pub fn line_up(servers: [Frozen<Server>]) -> List<Row> {
   renamed = masking.path_masks(servers)
   var paths = Set<TreePath>()

@@ -6,7 +6,7 @@ pub type Choice = u32
 
 pub fn is_majority(share: Size, whole: Size) -> Bool { share * 2 > whole }
 
-spec fn has_strict_majority(ballots: [Choice?], choice: Choice) -> Bool {
+pub spec fn has_strict_majority(ballots: [Choice?], choice: Choice) -> Bool {
   2 * ballots.count(ballot => ballot == choice) > ballots.count(ballot => ballot is not none)
 }
 
