@@ -2,7 +2,7 @@
 // if every server says "ntp web1", then web1's line isn't about itself. So the peers decide.
 import sha256
 import ./identity { Cursor, Identity }
-import ./server { Server, Version }
+import ./server { Digest, Server, Version }
 import ./vote
 
 // One server's copy of something that's compared in pieces, as a file is in lines.
@@ -10,6 +10,11 @@ data Document { server: Size, owner: read Identity, text: [u8] }
 
 // The pieces of one document that are to be masked, and what each becomes.
 pub type Masks = Map<List<u8>, List<u8>>
+
+// Each mask hides only the owner's facts. No path, link or text file has a NUL.
+spec fn are_faithful(masks: Masks, owner: Identity) -> Bool {
+  every piece, masked in masks { piece.has(0) or owner.spells(masked, piece) }
+}
 
 // How many documents have a piece word for word, how many have it with their own facts in it, and
 // for how many those are the same, as for servers that share a rack.
@@ -22,6 +27,8 @@ fn stays_as_written(usage: Usage, document_count: Size) -> Bool {
 }
 
 fn possible_masks(document: Document, separator: u8) -> Masks {
+  claim are_faithful(result, document.owner)
+
   var masks = Masks()
   if not document.owner.may_appear_in(document.text) { return masks }
   for piece in document.text.split(separator) {
@@ -34,6 +41,9 @@ fn possible_masks(document: Document, separator: u8) -> Masks {
 }
 
 fn choose_masks(documents: [Document], separator: u8) -> List<Masks> {
+  claim result.size == documents.size
+  claim every at, masks in result { are_faithful(masks, documents[at].owner) }
+
   var chosen = documents.map(document => possible_masks(document, separator))
   var as_written = Map<List<u8>, Int>(), as_masked = Map<List<u8>, Int>()
   var as_both = Map<(List<u8>, List<u8>), Int>()
@@ -70,8 +80,17 @@ fn choose_masks(documents: [Document], separator: u8) -> List<Masks> {
   chosen
 }
 
+pub spec fn hides_only_facts(masked: [u8], text: [u8], owner: Identity) -> Bool {
+  text.has(0) or owner.filled_in(masked) == text
+}
+
 // Returns the paths of each server that are named after it, such as ssl/web1.pem.
 pub fn path_masks(servers: [Frozen<Server>]) -> List<Masks> {
+  claim result.size == servers.size
+  claim every at, masks in result {
+    every path, masked in masks { hides_only_facts(masked, path, servers[at].identity) }
+  }
+
   listings = servers.map(member => member.entries.keys().join([0]))
   documents = List.filled_by(servers.size, at => Document {
     server: at,
@@ -120,8 +139,43 @@ fn is_better_mask(
 }
 
 fn with_masked_lines(text: [u8], masks: Masks) -> List<u8> {
+  claim every owner: Identity {
+    if are_faithful(masks, owner) { hides_only_facts(result, text, owner) }
+  }
+
   var masked = List<u8>()
+  spec var at = 0
   for line in text.split('\n') {
+    invariant 0 <= at <= text.size + 1
+    invariant if at <= text.size {
+      _rest.remaining() == text[at..].parts('\n')
+    } else {
+      _rest.remaining().size == 0
+    }
+
+    invariant at == 0 or masked.last() == '\n'
+    invariant every owner: Identity {
+      if are_faithful(masks, owner) and not text.has(0) {
+        owner.spells(masked, (text + ['\n'])[..at])
+      }
+    }
+
+    proof identity.first_part(text[at..], '\n')
+    prove (text + ['\n'])[..at + line.size + 1] == (text + ['\n'])[..at] + line + ['\n']
+    prove text.has(0) or not line.has(0)
+    prove every owner: Identity {
+      if are_faithful(masks, owner) and not text.has(0) {
+        owner.spells(masked + (masks.get(line) else line), (text + ['\n'])[..at] + line)
+      }
+    } by {
+      if masks.get(line) is some(replacement) {
+        identity.spellings_join(owner, masked, replacement)
+      } else {
+        identity.plain_bytes_are_kept(owner, masked, line)
+      }
+    }
+
+    spec at += line.size + 1
     if masks.get(line) is some(replacement) {
       masked.extend(replacement)
     } else {
@@ -135,8 +189,30 @@ fn with_masked_lines(text: [u8], masks: Masks) -> List<u8> {
   masked
 }
 
+// Nothing has changed but the text, and that only where it had the owner's facts.
+pub spec fn is_masked_copy(masked: Version?, held: Version?, owner: Identity) -> Bool {
+  original = held else return masked is none
+  version = masked else return false
+  version == original or match (version.value, original.value) {
+    (:link(target), :link(written)) => hides_only_facts(target, written, owner)
+    (:file(mode, digest), :file(own_mode, _)) => mode == own_mode
+      and version.text is some(text)
+      and original.text is some(written)
+      and digest == digest_of(text.value)
+      and hides_only_facts(text.value, written.value, owner)
+    else => false
+  }
+}
+
+fn digest_of(text: [u8]) -> Digest? { sha256.sha256(text) }
+
 // Masks the text files and link targets among the servers' copies of one path.
 pub fn mask_copies(edit copies: [Version?], servers: [Frozen<Server>]) {
+  claim copies.size == (old copies).size
+  claim every at, held in old copies {
+    at >= servers.size or is_masked_copy(copies[at], held, servers[at].identity)
+  }
+
   // This is the usual case, and spares a search of every copy.
   if copies.all(held => held?.value == copies[0]?.value) { return }
 
@@ -146,8 +222,24 @@ pub fn mask_copies(edit copies: [Version?], servers: [Frozen<Server>]) {
 }
 
 fn masked_texts(copies: [Version?], servers: [Frozen<Server>]) -> List<(Size, List<u8>)> {
+  claim every (at, masked) in result {
+    at < copies.size
+      and at < servers.size
+      and copies[at] is some(version)
+      and text_of(version) is some(text)
+      and hides_only_facts(masked, text, servers[at].identity)
+  }
+
   var documents = List<Document>()
   for at, held in copies {
+    invariant every document in documents {
+      document.server < at
+        and document.server < servers.size
+        and identical(document.owner, servers[document.server].identity)
+        and copies[document.server] is some(version)
+        and text_of(version) == document.text
+    }
+
     if held is some(version) and text_of(version) is some(text) {
       documents.push(Document { server: at, owner: servers[at].identity, text })
     }
@@ -159,10 +251,15 @@ fn masked_texts(copies: [Version?], servers: [Frozen<Server>]) -> List<(Size, Li
   best = best_template(documents)
   line_masks = choose_masks(documents, '\n')
   List.filled_by(documents.size, at => {
-    document = documents[at]
-    if best is some(template) and document.fits(template) { return (document.server, template) }
-    (document.server, with_masked_lines(document.text, line_masks[at]))
+    (documents[at].server, documents[at].masked(best, line_masks[at]))
   })
+}
+
+fn Document.masked(self, best: [u8]?, line_masks: Masks) -> List<u8> {
+  claim if are_faithful(line_masks, @owner) { hides_only_facts(result, @text, @owner) }
+
+  if best is some(template) and @fits(template) { return template }
+  with_masked_lines(@text, line_masks)
 }
 
 fn Document.fits(self, template: [u8]) -> Bool { @owner.unmask(template) == @text }
