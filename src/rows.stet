@@ -19,20 +19,117 @@ pub spec fn Row.vote_of(self, server: Int) -> Value? {
 }
 
 pub fn line_up(servers: [Frozen<Server>]) -> List<Row> {
+  // No path has two rows, and none that a server has is left out.
+  claim every i, a in result {
+    every j, b in result { i == j or a.path != b.path }
+  }
+
+  claim every member in servers {
+    every path, _ in member.entries {
+      path.is_empty()
+        or any row in result { masking.hides_only_facts(row.path, path, member.identity) }
+    }
+  }
+
+  claim every row in result { is_fair(row, servers) }
+
   renamed = masking.path_masks(servers)
+  paths = row_paths(servers, renamed)
+  table = parallel.map(paths, path => row_at(path, servers, renamed))
+  prove every at, path in paths { table[at].path == path }
+  prove every at, member in servers {
+    every path, _ in member.entries {
+      path.is_empty()
+        or any row in table { masking.hides_only_facts(row.path, path, member.identity) }
+    }
+  } by {
+    if not path.has(0) { identity.plain_bytes_are_kept(member.identity, [], path) }
+    if paths.find(row_path(path, renamed[at])) is some(place) {
+      prove masking.hides_only_facts(table[place].path, path, member.identity)
+    }
+  }
+
+  table
+}
+
+fn row_paths(servers: [Frozen<Server>], renamed: [Masks]) -> List<TreePath> {
+  require renamed.size == servers.size
+  claim every i, a in result {
+    every j, b in result { i == j or a != b }
+  }
+
+  claim every at, member in servers {
+    every path, _ in member.entries { path.is_empty() or result.has(row_path(path, renamed[at])) }
+  }
+
   var paths = Set<TreePath>()
   for at, member in servers {
+    invariant every i in 0..at {
+      every path, _ in servers[i].entries {
+        path.is_empty() or paths.has(row_path(path, renamed[i]))
+      }
+    }
+
+    spec earlier = paths
     for path, _ in member.entries {
+      invariant every known in earlier { paths.has(known) }
+      invariant every own, _ in member.entries {
+        _rest.has(own) or own.is_empty() or paths.has(row_path(own, renamed[at]))
+      }
+
       if not path.is_empty() { paths.add(row_path(path, renamed[at])) }
     }
   }
 
-  parallel.map(paths.keys().sorted(), path => {
-    var copies = copies_at(path, servers, renamed)
-    masking.mask_copies(edit copies, servers)
-    row_of(path, copies)
-  })
+  prove every known in paths { paths.keys().has(known) and paths.keys().sorted().has(known) }
+  paths.keys().sorted()
 }
+
+spec fn own_version(member: Server, path: [u8]) -> Version? {
+  member.version_at(member.identity.filled_in(path))
+}
+
+// A server votes exactly if its copy could be checked. It votes for absent if it has nothing there,
+// and otherwise only if that wins, so a file that it has is never called missing.
+spec fn is_fair(row: Row, servers: [Frozen<Server>]) -> Bool {
+  row.ballots.size == servers.size
+    and (not servers.all(member => member.has_every_parent()) or every at, member in servers {
+      match own_version(member.value, row.path) {
+        none => row.ballots[at] is none
+        some(own) => row.ballots[at] is some(choice)
+          and row.value_of(choice) is some(value)
+          and if own.value is :absent {
+            value is :absent
+          } else {
+            value is not :absent or vote.has_strict_majority(row.ballots, choice)
+          }
+      }
+    })
+}
+
+fn row_at(path: [u8], servers: [Frozen<Server>], renamed: [Masks]) -> Row {
+  claim result.path == path
+  claim is_fair(result, servers)
+
+  var copies = copies_at(path, servers, renamed)
+  spec unmasked = copies
+  masking.mask_copies(edit copies, servers)
+  row = row_of(path, copies)
+  prove every at, held in unmasked {
+    (held is none) == (row.ballots[at] is none) and is_absent(held) == (row.vote_of(at) == :absent)
+  }
+
+  prove row.ballots.count(ballot => ballot is not none) == unmasked.count(held => held is not none)
+  prove every choice: Choice {
+    if row.value_of(choice) == :absent {
+      row.ballots.count(ballot => ballot == choice) == unmasked.count(is_absent)
+    }
+  }
+
+  row
+}
+
+spec fn is_absent(held: Version?) -> Bool { held is some(version) and version.value is :absent }
 
 // The row that one of a server's paths belongs to.
 fn row_path(own_path: [u8], renamed: Masks) -> [u8] { renamed.get(own_path) else own_path }
@@ -41,9 +138,37 @@ fn row_path(own_path: [u8], renamed: Masks) -> [u8] { renamed.get(own_path) else
 // stands in for the other only if most of the rest have something there. So it's neither an extra
 // file in that row nor a missing one.
 fn copies_at(path: [u8], servers: [Frozen<Server>], renamed: [Masks]) -> List<Version?> {
+  claim result.size == servers.size
+  claim every at, member in servers {
+    if member.has_every_parent() {
+      own = own_version(member.value, path)
+      result[at] == own
+        or own is not none
+          and is_absent(result[at])
+          and 2 * result.count(is_absent) > result.count(held => held is not none)
+    }
+  }
+
   is_masked = path.has(identity.fence)
   var copies = List<Version?>(), stand_ins = List<Size>(), checked = 0, holders = 0
   for at, member in servers {
+    invariant copies.size == at
+    invariant every i in 0..at {
+      if servers[i].has_every_parent() { copies[i] == own_version(servers[i].value, path) }
+    }
+
+    invariant every i in stand_ins {
+      i < at and copies[i] is not none and not is_absent(copies[i])
+    }
+
+    invariant every j in 0..stand_ins.size {
+      every i in 0..j { stand_ins[i] < stand_ins[j] }
+    }
+
+    invariant copies.count(held => held is not none) == checked + stand_ins.size
+    invariant copies.count(is_absent) == checked - holders
+
+    proof if not is_masked { identity.plain_bytes_are_kept(member.identity, [], path) }
     own_path = if is_masked { member.identity.unmask(path) } else { copy path }
     held = member.entry_at(own_path).version()
     if held is some(version) {
@@ -60,7 +185,22 @@ fn copies_at(path: [u8], servers: [Frozen<Server>], renamed: [Masks]) -> List<Ve
   }
 
   if not vote.is_majority(holders, checked) {
-    for at in stand_ins { copies[at] = Version { value: :absent } }
+    spec found = copies
+    for done, at in stand_ins {
+      invariant copies.size == found.size
+      invariant every i, held in found {
+        copies[i] == held or held is not none and is_absent(copies[i]) and done > 0
+      }
+
+      invariant every j in done..stand_ins.size {
+        copies[stand_ins[j]] is not none and not is_absent(copies[stand_ins[j]])
+      }
+
+      invariant copies.count(held => held is not none) == checked + stand_ins.size
+      invariant copies.count(is_absent) == checked - holders + done
+
+      copies[at] = Version { value: :absent }
+    }
   }
 
   copies

@@ -47,6 +47,15 @@ pub spec fn Server.is_hidden(self, path: [u8]) -> Bool {
   }
 }
 
+// What the server should vote for, which is none if it couldn't be checked.
+pub spec fn Server.version_at(self, path: [u8]) -> Version? {
+  match @entries.get(path) {
+    some(:checked(version)) => version
+    some(:unreadable(_)) => none
+    none => if @is_hidden(path) { none } else { Version { value: :absent } }
+  }
+}
+
 // A path that wasn't found is absent only if all that's above it could be read.
 pub fn Server.entry_at(self, path: [u8]) -> Entry {
   claim if @entries.get(path) is some(found) { result == found }
@@ -57,6 +66,8 @@ pub fn Server.entry_at(self, path: [u8]) -> Entry {
   claim if not @entries.has(path) and @is_hidden(path) and @has_every_parent() {
     result is :unreadable(_)
   }
+
+  claim if @has_every_parent() { result.version() == @version_at(path) }
 
   if @entries.get(path) is some(entry) { return entry }
   if @entries.get(path[..0]) is some(:unreadable(reason)) { return :unreadable(reason) }
