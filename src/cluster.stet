@@ -112,20 +112,51 @@ pub data Grouping { members: List<Size>, nearest: Neighbor? }
 
 // Returns the groups, largest first. A server that's like no other is in one of its own.
 pub fn find_groups(table: [Row], server_count: Size, tolerance: Size) -> List<Grouping> {
+  // Merging never loses a server, or puts one in two groups.
+  claim every server: Size {
+    result.sum(group => group.members.count(member => member == server))
+      == Int(server < server_count)
+  }
+
+  claim result.sum(group => group.members.size) == server_count
+
   marks = table.filter_map(marks_of)
   var merger = Merger { clusters: [], distances: [] }
-  for server in 0..server_count { merger.add(cluster_of([server], marks)) }
+  for server in 0..server_count {
+    invariant holds_each_once(merger.clusters, server)
+
+    merger.add(cluster_of([server], marks))
+  }
+
   while merger.closest_pair(tolerance) is some((earlier, later)) {
+    invariant holds_each_once(merger.clusters, server_count)
+
     var members = merger.remove(later)
     members.append(merger.remove(earlier))
     merger.add(cluster_of(members.sorted(), marks))
   }
 
   groups = merger.clusters.sorted_by(group => (-group.members.size, group.members[0]))
-  List.filled_by(groups.size, at => Grouping {
+  groupings = List.filled_by(groups.size, at => Grouping {
     members: groups[at].members,
     nearest: nearest_to(at, groups),
   })
+
+  prove holds_each_once(groups, server_count)
+  prove groupings.sum(group => group.members.size) == groups.sum(group => group.members.size)
+  prove every server: Size {
+    groupings.sum(group => group.members.count(member => member == server))
+      == groups.sum(group => group.members.count(member => member == server))
+  }
+
+  groupings
+}
+
+spec fn holds_each_once(clusters: [Cluster], server_count: Int) -> Bool {
+  clusters.sum(cluster => cluster.members.size) == server_count and every server: Size {
+    clusters.sum(cluster => cluster.members.count(member => member == server))
+      == Int(server < server_count)
+  }
 }
 
 fn nearest_to(own: Size, groups: [Cluster]) -> Neighbor? {

@@ -50,9 +50,44 @@ pub proof fn order_never_matters(a: [Frozen<Server>], b: [Frozen<Server>], toler
 }
 
 fn analyze(servers: [Frozen<Server>], tolerance: Size?) -> Survey {
+  // Each server is in a group or is ungrouped, and there's no room for one to be in two places.
+  claim every member in servers { result.places(member.name) }
+  claim result.groups.sum(group => group.names.size) + result.loners.size == servers.size
+
+  // Each group is judged by its own members' votes.
+  claim every group in result.groups {
+    any members: List<Frozen<Server>> {
+      is_judged_by(group, members) and members.all(member => servers.has(member))
+    }
+  }
+
+  // All that couldn't be read is listed.
+  claim every member in servers {
+    every path, entry in member.entries {
+      if entry is :unreadable(reason) { result.gaps.has(Gap { server: member.name, path, reason }) }
+    }
+  }
+
   limit = tolerance else cluster.default_tolerance(median_path_count(servers))
   var survey = Survey { gaps: servers.flat_map(member => gaps_of(member.value)) }
-  for grouping in cluster.find_groups(rows.line_up(servers), servers.size, limit) {
+  groupings = cluster.find_groups(rows.line_up(servers), servers.size, limit)
+  prove every at in 0..servers.size {
+    any grouping in groupings { grouping.members.has(at) }
+  }
+
+  for done, grouping in groupings {
+    invariant every earlier in groupings[..done] {
+      every at in earlier.members { at < servers.size and survey.places(servers[at].name) }
+    }
+
+    invariant survey.groups.sum(group => group.names.size) + survey.loners.size
+      == groupings[..done].sum(earlier => earlier.members.size)
+    invariant every group in survey.groups {
+      any judges: List<Frozen<Server>> {
+        is_judged_by(group, judges) and judges.all(member => servers.has(member))
+      }
+    }
+
     members = grouping.members.map(at => servers[at])
     if members is [only] {
       survey.loners.push(Loner { name: only.name, nearest: grouping.nearest })
@@ -60,12 +95,24 @@ fn analyze(servers: [Frozen<Server>], tolerance: Size?) -> Survey {
       survey.groups.push(Group {
         names: members.map(member => member.name),
         nearest: grouping.nearest,
-        findings: findings.of(rows.line_up(members)),
+        findings: findings_among(members),
       })
     }
   }
 
   survey
+}
+
+fn findings_among(members: [Frozen<Server>]) -> Findings { findings.of(rows.line_up(members)) }
+
+spec fn Survey.places(self, name: Str) -> Bool {
+  @groups.any(group => group.names.has(name)) or @loners.any(loner => loner.name == name)
+}
+
+spec fn is_judged_by(group: Group, members: List<Frozen<Server>>) -> Bool {
+  group.names == members.map(member => member.name)
+    and findings_among(members) returns _
+    and findings_among(members) == group.findings
 }
 
 fn median_path_count(servers: [Frozen<Server>]) -> Size {
@@ -77,6 +124,10 @@ fn median_path_count(servers: [Frozen<Server>]) -> Size {
 }
 
 fn gaps_of(member: Server) -> List<Gap> {
+  claim every path, entry in member.entries {
+    if entry is :unreadable(reason) { result.has(Gap { server: member.name, path, reason }) }
+  }
+
   member.entries
     .filter_map((path, entry) => {
       if entry is :unreadable(reason) { Gap { server: member.name, path, reason } } else { none }
