@@ -262,3 +262,11 @@ test "a file that differs everywhere doesn't list the whole group" with scenario
       .ends_with("key\n      file 0644, one of a kind: each of 6 servers\n      absent: w7\n")
   })
 }
+
+test "a dispute names every server on each side" with scenarios {
+  with_servers("w1 w2 w3 w4", () => {
+    put("w1 w3", "key", "")
+    expect run_command("w1 w2 w3 w4").stdout
+      .ends_with("key\n      file 0644 #e3b0c442: w1, w3\n      absent: w2, w4\n")
+  })
+}

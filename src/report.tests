@@ -75,6 +75,17 @@ fn check_report(machines: Machines, tolerance: Size) {
   readings = parts.filter(part => part[0].starts_with("Group")).map(part => read_group(part[1..]))
   expect readings.map(reading => reading.names) == surveyed.groups.map(group => group.names)
 
+  counts = [
+    (readings.sum(reading => reading.lone.size), "lone deviation"),
+    (report.count("  Possible unfinished rollout:"), "possible unfinished rollout"),
+    (surveyed.groups.sum(group => group.findings.shared.size), "shared deviation"),
+    (readings.sum(reading => reading.disputed.size), "disputed path"),
+  ]
+
+  for (count, noun) in counts {
+    expect parts[0].has("  {count.with_noun(noun, "{noun}s")}") == (count > 0)
+  }
+
   for reading in readings {
     expected = model.outcome_for(reading.names, machines)
     lone = expected.oddities.filter(odd => odd.servers.size == 1)

@@ -45,3 +45,8 @@ test "unreadable copies don't split a rollout" {
   found = findings_with(["a=1 b=1 c=0 d=0", "a=1 b=1 c=0 d=0", "a=1 b? c=0 d=0", "a=1 b? c=0 d=0"])
   expect progress_of(found.rollouts[0]) == Progress { complete: [0, 1, 2, 3], partial: [] }
 }
+
+test "one server isn't enough to tie two changes together" {
+  found = findings_with(["a=1 b=1 c=0 d=0", "a=1 b? c=0 d=0", "a? b=1 c=0 d=0"])
+  expect paths_of(found.shared) == "a b"
+}

@@ -97,3 +97,34 @@ test "a folder that can't be listed, or can't be searched, hides what's in it" {
   file_details.chmod(folder, each(0o000, 0o100, 0o400))
   expect scan_web1().entry_at("etc/ssh/config") == :unreadable(:denied)
 }
+
+test "a file that changes while it's read casts no vote" {
+  put("web1/motd", "hello\n")
+  before = io.stat("web1/motd") else panic("it was just saved")
+  file = io.open("web1/motd")
+  Disk.stat_file.answer_next(:ok(system.Stat { ..before, size: 2 }))
+  expect read_file(file) fails io.Error { reason: :changed, .. }
+}
+
+test "a file that's removed after its folder was listed is absent" {
+  put("web1/motd", "hello\n")
+  file_trees.walk_in(io.Folder.open_to_read("web1"), found => {
+    if found.relative_path == "motd".bytes {
+      io.remove("web1/motd")
+      expect examine(found, Scope()) is none
+    }
+
+    :skip
+  })
+}
+
+test "a pipe is recorded by its kind and mode, and an owner isn't recorded" {
+  put("web1/motd", "hello\n")
+  file_details.make_pipe("web1/pipe", 0o640)
+  scanned = scan_web1()
+  expect scanned.entry_at("pipe").value() == :special(:pipe, 0o640, 0, 0)
+
+  file_details.chown("web1/motd", 7, 7)
+  file_details.chmod("web1", 0o700)
+  expect scan_web1() == scanned
+}

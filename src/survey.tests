@@ -15,6 +15,15 @@ test "each group has its own consensus" {
   expect surveyed.gaps == [Gap { server: "s5", path: [], reason: :denied }]
 }
 
+test "the default tolerance grows with the median readable server's paths" {
+  (path_count, tolerance) = each((7, 2), (8, 3), (16, 4), (30, 6), (100, 8), (499, 8), (500, 16))
+  apart = each(tolerance, tolerance + 1)
+  usual = List.filled_by(path_count, path => "p{path}=0").join(" ")
+  changed = List.filled_by(path_count, path => "p{path}={Int(path < apart)}").join(" ")
+  surveyed = of(fleet([usual, usual, changed, changed, "x=0", "?", "?", "?", "?"]))
+  expect surveyed.groups.size == if apart == tolerance { 1 } else { 2 }
+}
+
 test "the order of the servers changes nothing" (machines: Machines, seed: u64) {
   var shuffled = fleet_of(machines), rng = random.new(seed)
   rng.shuffle(edit shuffled)
