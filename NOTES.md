@@ -35,8 +35,8 @@
   its server stays unmasked if other servers have it word for word too, and those copies are a
   majority, or at least as many as have their own name there.
 - A path that fits several masks takes the one that most servers have, so web1-to-web1 can be the
-  others' `{name}-to-web1`. One that would stay unmasked yields to a mask that every server has,
-  unless they all have it word for word too.
+  others' `{name}-to-web1`. One that would stay unmasked is masked after all if some servers lack
+  it, and each that has it can read it as a mask that every server has.
 - Rows of `--facts` for servers that aren't surveyed are unused. Patterns match unmasked paths.
 - Clusters merge, closest first, if their consensuses agree on at least half of the paths and differ
   at no more than the tolerance. A single server needs only the half.

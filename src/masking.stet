@@ -1,5 +1,6 @@
 // Decides which mentions of a server's own name to mask. Masking them all would invent differences:
 // if every server says "ntp web1", then web1's line isn't about itself. So the peers decide.
+import parallel
 import sha256
 import ./identity { Cursor, Identity }
 import ./server { Digest, Server, Version }
@@ -99,9 +100,10 @@ pub fn path_masks(servers: [Frozen<Server>]) -> List<Masks> {
   })
 
   var chosen = choose_masks(documents, 0)
-  reach = reach_of_masks(chosen, servers)
+  reach = reach_of_masks(documents.map(document => possible_masks(document, 0)), servers)
   for at, edit masks in chosen {
-    for masked, _ in reach {
+    for masked, count in reach {
+      if count == 1 { continue }  // It can't be better, and there may be thousands like it.
       path = servers[at].identity.unmask(masked)
       if is_better_mask(masked, path, masks, reach, servers) { masks[path] = masked }
     }
@@ -113,20 +115,69 @@ pub fn path_masks(servers: [Frozen<Server>]) -> List<Masks> {
 // How many servers have each masked path, once their own facts are filled in.
 type Reach = Map<List<u8>, Size>
 
-fn reach_of_masks(chosen: [Masks], servers: [Frozen<Server>]) -> Reach {
-  var reach = Reach()
-  for masks in chosen {
-    for _, masked in masks {
-      if reach.has(masked) { continue }
-      reach[masked] = servers.count(member => member.entries.has(member.identity.unmask(masked)))
+fn reach_of_masks(possible: [Masks], servers: [Frozen<Server>]) -> Reach {
+  var owners = Map<List<u8>, Size>()
+  for at, masks in possible {
+    for _, masked in masks { _ = owners.get_or_insert(masked, at) }
+  }
+
+  counted = parallel.map(owners.entry_list(), entry => {
+    var counts: List<(List<u8>, Size)> = [(entry.key, count_holders(entry.key, servers))]
+    if counts[0].1 < servers.size
+        and template_for_all(entry.key, servers[entry.value].identity, possible, servers)
+          is some(template) {
+      counts.push((template, count_holders(template, servers)))
+    }
+
+    counts
+  })
+
+  Map.of_pairs(counted.flat_map(counts => counts))
+}
+
+fn count_holders(masked: [u8], servers: [Frozen<Server>]) -> Size {
+  servers.count(member => member.entries.has(member.identity.unmask(masked)))
+}
+
+// If every server is named in "{name}/web1-web2", none shows by itself which names are fixed.
+fn template_for_all(
+  masked: [u8],
+  owner: Identity,
+  possible: [Masks],
+  servers: [Frozen<Server>],
+) -> List<u8>? {
+  own_path = owner.unmask(masked)
+  own = Cursor { owner, text: own_path }
+  var template = copy masked, paths = List<List<u8>>()
+  for at, member in servers {
+    expected = member.identity.unmask(template)
+    if member.entries.has(expected) {
+      paths.push(expected)
+      continue
+    }
+
+    paths.push(try counterpart_of(own, member.identity, possible[at]))
+    cursors = List.filled_by(paths.size, i => Cursor { owner: servers[i].identity, text: paths[i] })
+    template = try identity.common_template(cursors + [own])
+  }
+
+  template
+}
+
+// One of a peer's paths that could have been made from the same template as `own`.
+fn counterpart_of(own: Cursor, peer: Identity, masks: Masks) -> List<u8>? {
+  for path, _ in masks {
+    if identity.common_template([own, Cursor { owner: peer, text: path }]) is not none {
+      return path
     }
   }
 
-  reach
+  none
 }
 
 // By itself, web1 takes web1-to-web1 for "{name}-to-{name}". Its peers may show that it's their
-// "{name}-to-web1". A path that was left as written yields only to a mask that every server has.
+// "{name}-to-web1". A path that was left as written is masked only if it's a coincidence, as when
+// web1's "{name}-to-web2" is also web2's "web1-to-{name}".
 fn is_better_mask(
   masked: [u8],
   path: [u8],
@@ -135,7 +186,11 @@ fn is_better_mask(
   servers: [Frozen<Server>],
 ) -> Bool {
   if masks.get(path) is some(current) { return reach[masked] > reach[current] }
-  reach[masked] == servers.size and not servers.all(member => member.entries.has(path))
+  if reach[masked] < servers.size { return false }
+  holders = servers.filter(member => member.entries.has(path))
+  holders.size < servers.size and holders.all(member => {
+    reach.any((other, count) => count == servers.size and member.identity.unmask(other) == path)
+  })
 }
 
 fn with_masked_lines(text: [u8], masks: Masks) -> List<u8> {

@@ -85,11 +85,13 @@ test "one file may be both the server's own and the one that all have" {
 
 test "one path may name its own server and another" {
   expect oddities(["s0-to-s0=a", "s1-to-s0=a"]) == ""
+  expect oddities(["s0/s0-s1=a", "s1/s0-s1=a"]) == ""
   expect oddities(["s0/s0=a", "s1/s0=a", "s2/s0=b"]) == `{name}/s0:[2]`
 }
 
 test "two servers' own paths may happen to be spelled alike" {
   expect oddities(["s0-s0=a s0-s1=a", "s0-s1=a s1-s1=a", "s0-s2=a s2-s1=a"]) == ""
+  expect oddities(["s1-s0=a", "s1-s0=a s1-s1=a"]) == ""
 }
 
 test "a server's file isn't blamed for fitting another server's stray" {
@@ -120,9 +122,8 @@ test "copies made from one template agree" (template: List<Word>) {
   expect oddities(trees.map(tree => tree[..])) == ""
 }
 
-// Some server has to be one that the paths don't list, or none would show what the template is.
 test "paths made from one template agree" (templates: [List<Word>; 2]) {
-  trees = List.filled_by(each(3..=5), number => {
+  trees = List.filled_by(each(2..=5), number => {
     templates.map(words => "{file_of(words, number, ":").replace("=", ":")}=a").join(" ")
   })
 
@@ -151,12 +152,12 @@ test "filling a server's facts into its vote gives back its file" (files: [List<
 
 type Place = north | south | east
 
-// Each server's file is the template, with its site for %, its rack for # and its name for @.
+// Each server's tree is the template, with its site for %, its rack for # and its name for @.
 fn placed_fleet(template: Str, places: [(Place, Place)]) -> List<Frozen<Server>> {
   List.filled_by(places.size, number => {
     (name, site, rack) = ("s{number}", places[number].0.name, places[number].1.name)
-    text = template.replace("%", site).replace("#", rack).replace("@", name)
-    sample(name, "f={text}", [
+    tree = template.replace("%", site).replace("#", rack).replace("@", name)
+    sample(name, tree, [
       identity.Fact { label: "site", value: site.bytes },
       identity.Fact { label: "rack", value: rack.bytes },
     ])
@@ -170,17 +171,32 @@ test "a template is found though any two neighbors share a fact" {
     (:south, :south),
     (:north, :south),
   ]
-  var servers = placed_fleet("%,#,north,south", places)
+  var servers = placed_fleet("f=%,#,north,south", places)
   expect oddities_among(servers) == ""
 
   servers.push(sample("s4", "f=other"))
   expect oddities_among(servers) == "f:[4]"
 }
 
+test "a path's template is found though servers share facts" {
+  places: List<(Place, Place)> = [
+    (:east, :south),
+    (:east, :east),
+    (:south, :east),
+    (:south, :south),
+  ]
+  expect oddities_among(placed_fleet("f,#=a", places[each(0, 1)..])) == ""
+  expect oddities_among(placed_fleet("south,%=a", [
+    (:south, :south),
+    (:south, :north),
+    (:east, :south),
+  ])) == ""
+}
+
 type Slot = site | rack | own | first | place(Place)
 type Places = List<(Place, Place)> where it.size <= 6
 
-test "copies made from one template agree, whatever facts they share" (
+test "files made from one template agree, whatever facts they share" (
   slots: List<Slot>,
   places: Places,
 ) {
@@ -192,5 +208,6 @@ test "copies made from one template agree, whatever facts they share" (
     :place(place) => place.name
   })
 
-  expect oddities_among(placed_fleet(words.join(each(",", ";")), places)) == ""
+  template = each("f={words.join(",")}", "f={words.join(";")}", "f,{words.join(",")}=a")
+  expect oddities_among(placed_fleet(template, places)) == ""
 }
