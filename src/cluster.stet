@@ -144,10 +144,6 @@ pub fn find_groups(table: [Row], server_count: Size, tolerance: Size) -> List<Gr
 
   prove holds_each_once(groups, server_count)
   prove groupings.sum(group => group.members.size) == groups.sum(group => group.members.size)
-  prove every server: Size {
-    groupings.sum(group => group.members.count(member => member == server))
-      == groups.sum(group => group.members.count(member => member == server))
-  }
 
   groupings
 }

@@ -43,6 +43,7 @@ spec fn is_deserved(blame: Blame, row: Row) -> Bool {
     }
 }
 
+// Each `times` counts how often a blame is recorded.
 spec fn Camp.times(self, blame: Blame) -> Int {
   if @version.value == blame.found { @servers.count(server => server == blame.server) } else { 0 }
 }

@@ -86,8 +86,8 @@ pub fn Identity.mask(self, text: [u8]) -> List<u8> {
 
   var masked = List<u8>(), at = 0
   while at < text.size {
-    invariant 0 <= at <= text.size
-    invariant if not text.has(fence) { @spells(masked, text[..at]) }
+    // What has been written stands for just what has been read.
+    invariant at <= text.size and (text.has(fence) or @spells(masked, text[..at]))
 
     if @facts.first_where(fact => is_word_at(text, at, fact.value)) is some(found) {
       proof mask_spells_fact(self, masked, text[..at], found)
@@ -165,7 +165,6 @@ pub fn Identity.unmask(self, masked: [u8]) -> List<u8> {
   var text = List<u8>(), is_label = false
   spec var at = 0
   for piece in masked.split(fence) {
-    invariant 0 <= at <= masked.size + 1
     invariant if at > masked.size { _rest.remaining().size == 0 and text == @filled_in(masked) }
     invariant if at <= masked.size {
       _rest.remaining() == masked[at..].parts(fence)

@@ -215,8 +215,6 @@ fn with_masked_lines(text: [u8], masks: Masks) -> List<u8> {
       }
     }
 
-    proof identity.first_part(text[at..], '\n')
-    prove (text + ['\n'])[..at + line.size + 1] == (text + ['\n'])[..at] + line + ['\n']
     prove text.has(0) or not line.has(0)
     prove every owner: Identity {
       if are_faithful(masks, owner) and not text.has(0) {

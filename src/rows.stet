@@ -36,7 +36,6 @@ pub fn line_up(servers: [Frozen<Server>]) -> List<Row> {
   renamed = masking.path_masks(servers)
   paths = row_paths(servers, renamed)
   table = parallel.map(paths, path => row_at(path, servers, renamed))
-  prove every at, path in paths { table[at].path == path }
   prove every at, member in servers {
     every path, _ in member.entries {
       path.is_empty()

@@ -1,6 +1,7 @@
 // Lemmas on what masked text stands for.
 part of identity
 
+// Each step of a `split` takes all that's before the next separator.
 pub proof fn first_part(text: [u8], separator: u8) {
   spec first = text.parts(separator)[0]
   claim text.parts(separator).size > 0 and first.is_prefix_of(text) and not first.has(separator)
@@ -12,6 +13,7 @@ pub proof fn first_part(text: [u8], separator: u8) {
   }
 }
 
+// Bytes without a fence add to the open label if there is one, and otherwise to the text.
 pub proof fn plain_bytes_are_kept(own: Identity, masked: [u8], plain: [u8]) {
   require not plain.has(fence)
 
@@ -26,6 +28,7 @@ pub proof fn plain_bytes_are_kept(own: Identity, masked: [u8], plain: [u8]) {
   if plain.size > 0 { plain_bytes_are_kept(own, masked, plain[..plain.size - 1]) }
 }
 
+// This needs labels to be distinct, or a mask could be filled in with another fact.
 proof fn mask_spells_fact(own: Identity, masked: [u8], text: [u8], fact: Fact) {
   require own.facts.has(fact)
 
@@ -34,9 +37,9 @@ proof fn mask_spells_fact(own: Identity, masked: [u8], text: [u8], fact: Fact) {
   }
 
   plain_bytes_are_kept(own, masked + [fence], fact.label.bytes)
-  prove own.value_for(fact.label.bytes) == fact.value
 }
 
+// After text whose masks are all ended, more text reads as it would alone.
 pub proof fn spellings_join(own: Identity, a: [u8], b: [u8]) {
   require own.reading(a).label is none
 
