@@ -120,6 +120,33 @@ test "a rollout doesn't blame a server for a change that couldn't be checked" wi
   })
 }
 
+test "a rollout with two changes to one path says who has which" with scenarios {
+  with_servers("w1 w2 w3 w4 w5 w6 w7 w8 w9", () => {
+    put("w1 w2 w3 w4", "group", "new")
+    put("w1 w2 w3", "issue", "new")
+    put("w2 w3 w4", "ntp", "new")
+    put("w1 w2", "motd", "new")
+    put("w3 w4", "motd", "newer")
+    expected = """
+        Possible unfinished rollout: 5 changes travel together on 4 of 9 servers
+          w1, w2, w3, w4
+            group: contents differ (consensus: 5 of 9)
+            issue: contents differ (consensus: 6 of 9)
+            motd: contents differ (consensus: 5 of 9)
+              on w1, w2
+            motd: contents differ (consensus: 5 of 9)
+              on w3, w4
+            ntp: contents differ (consensus: 6 of 9)
+          w1 has only part of it, without the change to
+            ntp
+          w4 has only part of it, without the change to
+            issue
+
+      """
+    expect run_command("--tolerance 4 w1 w2 w3 w4 w5 w6 w7 w8 w9").stdout.ends_with(expected)
+  })
+}
+
 test "any one finding makes the exit code 1, with or without a gap" with scenarios {
   with_servers("w1 w2 w3 w4 w5", () => {
     (servers, paths, finding) = each(
