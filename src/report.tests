@@ -1,12 +1,14 @@
 // Reads reports back as a person would, and compares what they say with the model.
-import ./model { Machines, Oddity, Push }
+import ./model { Cell, Machines, Oddity, Push }
 
-// What one group's part of a report says. A change is a line such as "a: missing (consensus: …)".
+// A line such as "a: missing (consensus: …)", and the servers that it's said of.
+data Change { line: Text, servers: List<Text> }
+
+// What one group's part of a report says.
 data Reading {
   names: List<Text> = [],
-  blamed: List<Text> = [],  // "server path"
-  lone: List<Text> = [],    // "server change"
-  shared_changes: List<Text> = [],
+  lone: List<Change> = [],
+  shared: List<Change> = [],
   disputed: List<Text> = [],
 }
 
@@ -25,25 +27,27 @@ fn blocks(lines: [Text], depth: Int) -> List<List<Text>> {
 
 fn names_in(list: Str) -> List<Text> { list.trim().split_text(", ").map(name => "{name}") }
 
-// Some servers, and either the changes that they have or the paths that they're excused from.
-fn Reading.add_block(edit self, block: [Text], is_lone: Bool) {
+// A block has some servers, and either their changes or the paths that they're excused from.
+fn read_block(block: [Text], edit changes: List<Change>) {
   title = block[0].trim()
-  items = block[1..].map(line => "{line.trim()}")
   for excuse in [" has only part of it,", " couldn't be checked for"] {
-    if title.cut_text(excuse) is (who, some(_)) {
+    (who, some(_)) = title.cut_text(excuse) else continue
+    for path in block[1..] {
+      start = "{path.trim()}: "
       for name in names_in(who) {
-        for path in items {
-          _ = @blamed.remove(@blamed.find("{name} {path}") else panic("it wasn't listed"))
+        expect changes.any(change => change.line.starts_with(start) and change.servers.has(name))
+        for edit change in changes {
+          if change.line.starts_with(start) { change.servers.retain(other => other != name) }
         }
       }
-
-      return
     }
+
+    return
   }
 
-  for change in items {
-    if is_lone { @lone.push("{title} {change}") } else { @shared_changes.push(change) }
-    for name in names_in(title) { @blamed.push("{name} {change.cut(':').0}") }
+  for lines in blocks(block[1..], 3) {
+    carriers = if lines is [_, only_on] { only_on.trim().trim_prefix("on ") } else { title }
+    changes.push(Change { line: lines[0].trim(), servers: names_in(carriers) })
   }
 }
 
@@ -52,21 +56,28 @@ fn read_group(lines: [Text]) -> Reading {
   for section in blocks(lines, 1) {
     title = section[0].trim()
     if title.strip_prefix("Servers:") is some(names) { reading.names = names_in(names) }
+    var changes = List<Change>()
     for block in blocks(section[1..], 2) {
       if title.starts_with("Disputed") {
         reading.disputed.push(block[0].trim())
       } else {
-        reading.add_block(block, is_lone: title == "Lone deviations")
+        read_block(block, edit changes)
       }
     }
+
+    if title == "Lone deviations" { reading.lone += changes } else { reading.shared += changes }
   }
 
   reading
 }
 
-fn change_line(odd: Oddity) -> Text {
-  "{odd.path}: {wording.difference(odd.usual, odd.found)} (consensus: {odd.support} of {odd.checked})"
+fn change_of(odd: Oddity) -> Change {
+  difference = wording.difference(odd.usual, odd.found)
+  line = "{odd.path}: {difference} (consensus: {odd.support} of {odd.checked})"
+  Change { line, servers: odd.servers }
 }
+
+fn in_order(changes: [Change]) -> List<Change> { changes.sorted_by(change => "{change}") }
 
 fn check_report(machines: Machines, tolerance: Size) {
   surveyed = survey.of(model.fleet_of(machines), tolerance)
@@ -90,10 +101,8 @@ fn check_report(machines: Machines, tolerance: Size) {
     expected = model.outcome_for(reading.names, machines)
     lone = expected.oddities.filter(odd => odd.servers.size == 1)
     shared = expected.oddities.filter(odd => odd.servers.size > 1)
-    expect reading.blamed.sorted()
-      == expected.oddities.flat_map(odd => odd.servers.map(name => "{name} {odd.path}")).sorted()
-    expect reading.lone.sorted() == lone.map(odd => "{odd.servers[0]} {change_line(odd)}").sorted()
-    expect reading.shared_changes.sorted() == shared.map(change_line).sorted()
+    expect in_order(reading.lone) == in_order(lone.map(change_of))
+    expect in_order(reading.shared) == in_order(shared.map(change_of))
     expect reading.disputed.sorted() == expected.disputed.sorted()
   }
 }
@@ -106,10 +115,23 @@ test "so does a report of changes that were pushed together" (pushes: List<Push>
   check_report(model.machines_after(pushes), Int(tolerance))
 }
 
+// The first three pushes make one chain, which can draw in a version of path 3 at either end.
+test "so does a report of a rollout with several versions of a path" (cells: [Cell; 2]) {
+  pushes = [
+    Push { paths: [0], servers: [0, 1, 2], cell: :second },
+    Push { paths: [1], servers: [0, 1, 2, 3], cell: :second },
+    Push { paths: [2], servers: [1, 2, 3], cell: :second },
+    Push { paths: [3], servers: [0, 1], cell: cells[0] },
+    Push { paths: [3], servers: [2, 3], cell: cells[1] },
+  ]
+
+  check_report(model.machines_after(pushes), 9)
+}
+
 test "every rollout and every shared deviation is printed" {
   pushes = [
     Push { paths: [0, 1], servers: [0, 1, 2], cell: :second },
-    Push { paths: [1], servers: [2], cell: each(model.Cell.first, :denied) },
+    Push { paths: [1], servers: [2], cell: each(Cell.first, :denied) },
     Push { paths: [2, 3], servers: [3, 4], cell: :private },
     Push { paths: [4], servers: [5, 6], cell: :missing },
     Push { paths: [5], servers: [7, 8], cell: :named_link },
