@@ -80,7 +80,7 @@ fn Report.add_group(edit self, number: Int, group: Group) {
   if not found.shared.is_empty() { @heading(1, "Shared deviations") }
   for deviation in found.shared {
     @wrapped(2, names_of(group, deviation.camp.servers))
-    @add_deviation(deviation)
+    @add_deviation(group, deviation)
   }
 
   if not found.disputes.is_empty() { @heading(1, "Disputed paths, with no consensus") }
@@ -107,10 +107,11 @@ fn describe_support(agreed: Consensus) -> Text {
   "(consensus: {agreed.support} of {agreed.checked})"
 }
 
-fn Report.add_deviation(edit self, deviation: Deviation) {
+fn Report.add_deviation(edit self, group: Group, deviation: Deviation, says_who: Bool = false) {
   agreed = deviation.from
   difference = wording.difference(agreed.version.value, deviation.camp.version.value)
   @line(3, "{printable(agreed.path)}: {difference} {describe_support(agreed)}")
+  if says_who { @wrapped(4, "on {names_of(group, deviation.camp.servers)}") }
   if @detail.diffs
       and agreed.version.text is some(usual)
       and deviation.camp.version.text is some(odd) {
@@ -133,7 +134,7 @@ fn Report.add_lone(edit self, group: Group) {
   if not by_server.is_empty() { @heading(1, "Lone deviations") }
   for stray in by_server.sorted_by(entry => (-entry.value.size, entry.key)) {
     @line(2, names_of(group, [stray.key]))
-    for deviation in stray.value { @add_deviation(deviation) }
+    for deviation in stray.value { @add_deviation(group, deviation) }
   }
 }
 
@@ -145,21 +146,24 @@ fn Report.add_rollout(edit self, group: Group, changes: [Deviation]) {
     "Possible unfinished rollout: {changes.size} changes travel together on {reached.size} of {group.names.size} servers",
   )
   @wrapped(2, names_of(group, reached))
-  for change in changes { @add_deviation(change) }
+  paths = rollouts.by_path(changes)
+  for _, versions in paths {
+    for change in versions { @add_deviation(group, change, says_who: versions.size > 1) }
+  }
+
   for member in progress.partial {
     @line(2, "{names_of(group, [member])} has only part of it, without the change to")
-    for change in changes {
-      if rollouts.lacks(member, change) { @line(3, printable(change.from.path)) }
+    for path, versions in paths {
+      if rollouts.lacks(member, versions) { @line(3, printable(path)) }
     }
   }
 
   // Without this, the list above would blame a server at a path that couldn't be read.
-  for unchecked, alike in changes.group_by(
-    change => change.unchecked.filter(at => reached.has(at))
-  ) {
+  for unchecked, alike in paths.keys()
+      .group_by(path => paths[path][0].unchecked.filter(at => reached.has(at))) {
     if unchecked.is_empty() { continue }
     @wrapped(2, "{names_of(group, unchecked)} couldn't be checked for the change to")
-    for change in alike { @line(3, printable(change.from.path)) }
+    for path in alike { @line(3, printable(path)) }
   }
 }
 

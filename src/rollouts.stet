@@ -1,6 +1,7 @@
 // Finds the changes that travel together, which suggest an unfinished rollout.
 import graph
 import ./findings { Blame, Deviation, times_in }
+import ./server { TreePath }
 import ./vote
 
 // Who has a change, and of whom that isn't known.
@@ -77,13 +78,19 @@ fn count_common(a: [Size], b: [Size]) -> Size {
   common
 }
 
-// `complete` servers lack none of the changes that they could be checked for.
+// A rollout's changes to each of its paths. It can hold several versions of one.
+pub fn by_path(changes: [Deviation]) -> Map<TreePath, List<Deviation>> {
+  changes.group_by(change => change.from.path)
+}
+
+// `complete` servers have a change at each of the paths that they could be checked at.
 pub data Progress { complete: List<Size>, partial: List<Size> }
 
 pub fn progress_of(changes: [Deviation]) -> Progress {
+  paths = by_path(changes)
   var progress = Progress { complete: [], partial: [] }
   for server in Set.of(changes.flat_map(change => change.camp.servers)).keys().sorted() {
-    if changes.any(change => lacks(server, change)) {
+    if paths.any((_, versions) => lacks(server, versions)) {
       progress.partial.push(server)
     } else {
       progress.complete.push(server)
@@ -93,6 +100,7 @@ pub fn progress_of(changes: [Deviation]) -> Progress {
   progress
 }
 
-pub fn lacks(server: Size, change: Deviation) -> Bool {
-  not change.camp.servers.has(server) and not change.unchecked.has(server)
+// The server was checked at a path, and has none of these changes to it.
+pub fn lacks(server: Size, versions: [Deviation]) -> Bool {
+  versions.all(change => not change.camp.servers.has(server) and not change.unchecked.has(server))
 }
