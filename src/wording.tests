@@ -13,3 +13,10 @@ test "a difference says what differs" {
   expect difference(usual, :link("/dev/null".bytes)) == "link to /dev/null instead of file 0644"
   expect difference(:absent, :special(:char_device, 0o666, 1, 3)) == "extra char device 1:3 0666"
 }
+
+test "a template that was never filled in doesn't look like a mask" {
+  usual = Value.link(identity.Identity("web1").mask("/web1.pem"))
+  expect difference(usual, :link(`/{name}.pem`.bytes))
+    == `link to /\{name}.pem instead of link to /{name}.pem`
+  expect printable(`} else {`) == `} else {`
+}
