@@ -20,3 +20,24 @@ test "a template that was never filled in doesn't look like a mask" {
     == `link to /\{name}.pem instead of link to /{name}.pem`
   expect printable(`} else {`) == `} else {`
 }
+
+table Piece | text: Str {
+  own       | "web1"
+  unfilled  | `{name}`
+  opening   | `{`
+  closing   | `}`
+  backslash | `\`
+  newline   | "\n"
+  spelled   | `\x0a`
+}
+
+test "different texts are never printed alike" {
+  own = identity.Identity("web1")
+  var texts: List<Text> = [""]
+  for _ in 0..4 {
+    texts += texts.flat_map(text => Piece.all.map(piece => "{text}{piece.text}"))
+  }
+
+  masked = Set.of(texts.map(text => own.mask(text)))
+  expect Set.of(masked.map(text => printable(text))).size == masked.size
+}
