@@ -72,10 +72,12 @@ pub fn fleet_of(machines: Machines) -> List<Frozen<Server>> {
   })
 }
 
+const name_mask = "\0name\0"
+
 // What the machine should vote for. They're all given one name here, in place of masking.
 fn vote_of(machine: Machine, path: Str) -> Value? {
   if path.starts_with("d/") and machine.folder == :denied { return none }
-  entry = entries_of(machine, `{name}`).get(path) else return :absent
+  entry = entries_of(machine, name_mask).get(path) else return :absent
   if entry is :checked(version) { version.value } else { none }
 }
 
@@ -111,7 +113,7 @@ pub fn outcome_for(group: [Text], machines: Machines) -> Outcome {
 
       // The only copy of a path has no peer to be masked against, so it's shown as it's written.
       shown: Value = if found is :link(target) and cast.count(value => value != :absent) == 1 {
-        :link(target.replace(`{name}`, servers[0]))
+        :link(target.replace(name_mask, servers[0]))
       } else {
         found
       }

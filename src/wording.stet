@@ -15,14 +15,15 @@ pub fn printable(bytes: [u8]) -> Text {
 }
 
 // Names and contents come from other machines, so nothing in them may steer a terminal or forge a
-// line of the report.
+// line of the report. Nor may a pair of braces pass for a mask.
 fn escaped(bytes: [u8]) -> Text {
+  last_closing = bytes.find_last('}') else 0
   var shown = "", at = 0
   while at < bytes.size {
     if bytes.decode_char(at) is some((char, size))
         and char >= ' '
         and not char.is_unsafe_to_print() {
-      if char == '\\' { shown.push('\\') }
+      if char == '\\' or char == '{' and at < last_closing { shown.push('\\') }
       shown.push_char(char)
       at += size
     } else {
