@@ -272,6 +272,23 @@ test "contents are shown only with --diff" with scenarios {
   })
 }
 
+test "a diff doesn't show a line that's as it should be" with scenarios {
+  with_servers("w1 w2 w3", () => {
+    for n in 1..=3 { put("w{n}", "motd", "node w{n} seed w1\nport {Int(n == 1)}") }
+    expected = """
+      motd: contents differ (consensus: 2 of 3)
+              @@ -1,2 +1,2 @@
+               node \{name} seed w1
+              -port 0
+              \\ No newline at end of file
+              +port 1
+              \\ No newline at end of file
+
+      """
+    expect run_command("--diff w1 w2 w3").stdout.ends_with(expected)
+  })
+}
+
 test "--consensus lists every path's" with scenarios {
   with_servers("w1 w2 w3", () => {
     put("w1 w2", "y", "")
