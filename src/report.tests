@@ -1,5 +1,6 @@
 // Reads reports back as a person would, and compares what they say with the model.
 import ./model { Cell, Machines, Oddity, Push }
+import ./samples
 
 // A line such as "a: missing (consensus: …)", and the servers that it's said of.
 data Change { line: Text, servers: List<Text> }
@@ -141,4 +142,24 @@ test "every rollout and every shared deviation is printed" {
   found = survey.of(model.fleet_of(machines), 9).groups[0].findings
   expect (found.rollouts.size, found.shared.size) == (2, 2)
   check_report(machines, 9)
+}
+
+table Word | text: Str {
+  own      | "@"
+  first    | "s0"
+  second   | "s1"
+  newline  | ";"
+}
+
+test "a diff shows just the line that was edited" (template: List<Word>) {
+  usual = template.map(word => word.text).join(":")
+  edited = each(1, 2)
+  trees = List.filled_by(7, number => {
+    "a=0 b=0 f={usual.replace("@", "s{number}")};{if number < edited { "new" } else { "old" }};"
+  })
+
+  surveyed = survey.of(samples.fleet(trees.map(tree => tree[..])))
+  report = render(surveyed, Detail { consensus: false, diffs: true })
+  lines = Set.of(report.lines().map(line => "{line.trim()}"))
+  expect lines.keys().filter(line => line.get(0) is some('+' | '-')) == ["-old", "+new"]
 }
