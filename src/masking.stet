@@ -372,3 +372,23 @@ fn with_text(version: Version, text: [u8]) -> Version {
     else => panic("only files and links have text")
   }
 }
+
+// One line can be masked in several ways. This picks one way for lines that stand for the same on
+// all of these servers, so that the two texts differ only where those servers' copies really do.
+pub fn masked_alike(usual: [u8], odd: [u8], owners: [Identity]) -> (List<u8>, List<u8>) {
+  var ways = Ways()
+  first = with_known_ways(usual, owners, edit ways)
+  (first, with_known_ways(odd, owners, edit ways))
+}
+
+// From what a line stands for on each server, to the first masked line that did.
+type Ways = Map<List<List<u8>>, List<u8>>
+
+fn with_known_ways(text: [u8], owners: [Identity], edit ways: Ways) -> List<u8> {
+  var lines = List<List<u8>>()
+  for line in text.split('\n') {
+    lines.push(ways.get_or_insert(owners.map(owner => owner.unmask(line)), line))
+  }
+
+  lines.join(['\n'])
+}

@@ -4,6 +4,7 @@ import io
 import unicode/wrapping
 import ./cluster { Neighbor }
 import ./findings { Camp, Consensus, Deviation, Dispute }
+import ./masking
 import ./rollouts
 import ./survey { Gap, Group, Loner, Survey }
 import ./vote
@@ -115,16 +116,17 @@ fn Report.add_deviation(edit self, group: Group, deviation: Deviation, says_who:
   if @detail.diffs
       and agreed.version.text is some(usual)
       and deviation.camp.version.text is some(odd) {
-    @add_diff(usual.value, odd.value)
+    owners = deviation.camp.servers.map(at => group.identities[at])
+    (before, after) = masking.masked_alike(usual.value, odd.value, owners)
+    @add_diff(before, after)
   }
 }
 
 fn Report.add_diff(edit self, usual: [u8], odd: [u8]) {
   hunks = diff.unified(usual, odd, context: 1)
   for line in hunks.split('\n') {
-    if not line.is_empty() {
-      @line(4, line.split('\t').map(part => printable(part)).join("\t"))
-    }
+    sign = line.first() else continue
+    @line(4, "{Char(sign)}{line[1..].split('\t').map(part => printable(part)).join("\t")}")
   }
 }
 

@@ -2,11 +2,17 @@
 import system { FsError }
 import ./cluster { Neighbor }
 import ./findings { Findings }
+import ./identity { Identity }
 import ./rows
 import ./server { Server, TreePath }
 
-// The findings refer to servers by their position in `names`.
-pub data Group { names: List<Text>, nearest: Neighbor?, findings: Findings }
+// The findings refer to servers by their position in `names` and `identities`.
+pub data Group {
+  names: List<Text>,
+  identities: List<Identity>,
+  nearest: Neighbor?,
+  findings: Findings,
+}
 
 // A server that belongs to no group, and so has no peers to be judged by.
 pub data Loner { name: Text, nearest: Neighbor? }
@@ -94,6 +100,7 @@ fn analyze(servers: [Frozen<Server>], tolerance: Size?) -> Survey {
     } else {
       survey.groups.push(Group {
         names: members.map(member => member.name),
+        identities: members.map(member => member.identity),
         nearest: grouping.nearest,
         findings: findings_among(members),
       })
