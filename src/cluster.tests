@@ -44,6 +44,12 @@ test "unreadable servers don't bridge two groups" {
     == "[0, 1, 2, 3, 6, 7, 8] [4, 5]"
 }
 
+test "an unreadable server doesn't back a stray up" {
+  usual = "{base} srv/a=0 srv/b=0 srv/c=0"
+  stray = "{base} new=0 srv/a=9 srv/b=9 srv/c=9"
+  expect groups_of([usual, usual, usual, stray, "{base} new=0 srv?"]) == "[0, 1, 2, 3, 4]"
+}
+
 test "a server with both roles doesn't bridge two groups" {
   expect groups_of(["{web} srv/d1=0 srv/d2=0", web, web, web, db, db]) == "[0, 1, 2, 3] [4, 5]"
 }
