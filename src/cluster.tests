@@ -57,3 +57,26 @@ test "a server with both roles doesn't bridge two groups" {
 test "an alien, an empty and an unreadable server each stand alone" {
   expect groups_of([web, web, "a=0 x=1 y=1", "", "?"]) == "[0, 1] [2] [3] [4]"
 }
+
+// A path at which at most one server is seen to differ.
+data LonePath { stray: Number, is_missing: Bool, is_unreadable: [Bool; 6] }
+type LonePaths = List<LonePath> where it.size <= 6
+type Number = Int where 0 <= it < 6
+
+fn LonePath.word(self, path: Str, server: Size) -> Text {
+  if @is_unreadable[server] { return "{path}?" }
+  if server != @stray { return "{path}=0" }
+  if @is_missing { "" } else { "{path}=9" }
+}
+
+test "what only one server is seen to have never splits a group" (
+  paths: LonePaths,
+  is_updated: [Bool; 6],
+) {
+  trees = List.filled_by(6, server => {
+    words = List.filled_by(paths.size, at => paths[at].word("p{at}", server))
+    "{base} release={is_updated[server]} {words.join(" ")}"
+  })
+
+  expect groups_of(trees.map(tree => tree[..]), tolerance: 1) == "[0, 1, 2, 3, 4, 5]"
+}
