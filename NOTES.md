@@ -39,7 +39,8 @@
   it, and each that has it can read it as a mask that every server has.
 - Rows of `--facts` for servers that aren't surveyed are unused. Patterns match unmasked paths.
 - Clusters merge, closest first, if their consensuses agree on at least half of the paths and differ
-  at no more than the tolerance. A single server needs only the half.
+  at no more than the tolerance. A difference counts toward the tolerance only if at least two
+  servers were seen on each side, so a single server needs only the half.
 - For grouping, a path that only one server has doesn't count, and one-of-a-kind values are alike.
   Remaining ties are broken by the servers' names.
 - Two changes travel together if at least two servers have both, and those are a strict majority of

@@ -40,35 +40,47 @@ fn marks_of(row: Row) -> List<Mark?>? {
   }))
 }
 
-// A profile has the members' consensus for each path, where they have one.
-data Cluster { members: List<Size>, profile: List<Mark?> }
+// The members' consensus at one path, and whether more than one of them was seen to have it.
+data Norm { mark: Mark, is_seconded: Bool }
+
+// A profile has a norm for each path at which the members have a consensus.
+data Cluster { members: List<Size>, profile: List<Norm?> }
 
 fn cluster_of(take members: List<Size>, marks: [List<Mark?>]) -> Cluster {
-  profile = parallel.map(marks, row => vote.consensus(members.map(member => row[member])))
+  profile = parallel.map(marks, row => norm_of(members.map(member => row[member])))
   Cluster { members, profile }
 }
 
-// `compared` counts the paths that are known for both profiles, and that at least one has.
-data Distance { differing: Size, compared: Size }
+fn norm_of(ballots: [Mark?]) -> Norm? {
+  mark = try vote.consensus(ballots)
+  Norm { mark, is_seconded: ballots.count(ballot => ballot == mark) > 1 }
+}
 
-fn distance(a: [Mark?], b: [Mark?]) -> Distance {
+// `compared` counts the paths that are known for both profiles, and that at least one has.
+// `seconded` counts the differences that have more than one server on each side.
+data Distance { differing: Size, seconded: Size, compared: Size }
+
+fn distance(a: [Norm?], b: [Norm?]) -> Distance {
   require a.size == b.size
 
-  var differing = 0, compared = 0
-  for at, mark in a {
-    if mark is some(ours) and b[at] is some(theirs) {
-      if ours != theirs { differing += 1 }
-      if ours != absent_mark or theirs != absent_mark { compared += 1 }
+  var differing = 0, seconded = 0, compared = 0
+  for at, norm in a {
+    if norm is some(ours) and b[at] is some(theirs) {
+      if ours.mark != absent_mark or theirs.mark != absent_mark { compared += 1 }
+      if ours.mark == theirs.mark { continue }
+      differing += 1
+      if ours.is_seconded and theirs.is_seconded { seconded += 1 }
     }
   }
 
-  Distance { differing, compared }
+  Distance { differing, seconded, compared }
 }
 
-// A single server may join from beyond the tolerance, since strays are what the survey is for.
-fn may_merge(apart: Distance, smaller_size: Size, tolerance: Size) -> Bool {
+// A single server's oddities don't count toward the tolerance, since strays are what the survey is
+// for. That goes for one whose companions couldn't be read, too.
+fn may_merge(apart: Distance, tolerance: Size) -> Bool {
   is_half_alike = apart.compared > 0 and apart.differing * 2 <= apart.compared
-  is_half_alike and (apart.differing <= tolerance or smaller_size == 1)
+  is_half_alike and apart.seconded <= tolerance
 }
 
 // `distances[later][earlier]` is between those two clusters.
@@ -93,8 +105,7 @@ fn Merger.closest_pair(self, tolerance: Size) -> (Size, Size)? {
     for earlier, apart in row {
       earlier_size = @clusters[earlier].members.size
       rank: (Int, Int, Int) = (apart.differing, -apart.compared, -(earlier_size + later_size))
-      if (closest is none or rank < best_rank)
-          and may_merge(apart, min(earlier_size, later_size), tolerance) {
+      if (closest is none or rank < best_rank) and may_merge(apart, tolerance) {
         closest = (earlier, later)
         best_rank = rank
       }
