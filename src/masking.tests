@@ -63,6 +63,16 @@ test "a change that names one of its servers is still one change" {
   expect oddities(["f=s0", "f=s0", "f=old", "f=old", "f=old"]) == "f:[0, 1]"
 }
 
+test "a change that was made from one template is one change" {
+  old_files = ["f=s3", "f=s4", "f=s5", "f=s6"]
+  expect oddities(["f=s0:s0,s1,s2", "f=s1:s0,s1,s2", "f=s2:s0,s1,s2"] + old_files) == "f:[0, 1, 2]"
+}
+
+test "one server's name may begin another's" {
+  template = each("f=@,db-2", "@,db-2=a")
+  expect oddities_among(["db", "db-2"].map(name => sample(name, template.replace("@", name)))) == ""
+}
+
 test "a name inside a longer word is not masked" {
   expect oddities(["f=s0s0", "f=s1s1"]) == "f:disputed"
 }
@@ -191,6 +201,14 @@ test "a path's template is found though servers share facts" {
     (:south, :north),
     (:east, :south),
   ])) == ""
+}
+
+test "a server that lacks its file doesn't get another blamed" {
+  places: List<(Place, Place)> = [(:east, :south), (:east, :north), (:east, :north)]
+  servers = placed_fleet("d/s1,#=a", places)
+  expect oddities_among(servers + placed_fleet("", places + [(:east, :south)])[3..])
+    == `d/s1,{rack}:[3]`
+  expect oddities_among(servers + [sample("s3", "d?")]) == ""
 }
 
 type Slot = site | rack | own | first | place(Place)
