@@ -162,16 +162,17 @@ test "filling a server's facts into its vote gives back its file" (files: [List<
 
 type Place = north | south | east
 
-// Each server's tree is the template, with its site for %, its rack for # and its name for @.
+// The server's tree is the template, with its site for %, its rack for # and its name for @.
+fn placed(name: Str, place: (Place, Place), template: Str) -> Frozen<Server> {
+  (site, rack) = (place.0.name, place.1.name)
+  sample(name, template.replace("%", site).replace("#", rack).replace("@", name), [
+    identity.Fact { label: "site", value: site.bytes },
+    identity.Fact { label: "rack", value: rack.bytes },
+  ])
+}
+
 fn placed_fleet(template: Str, places: [(Place, Place)]) -> List<Frozen<Server>> {
-  List.filled_by(places.size, number => {
-    (name, site, rack) = ("s{number}", places[number].0.name, places[number].1.name)
-    tree = template.replace("%", site).replace("#", rack).replace("@", name)
-    sample(name, tree, [
-      identity.Fact { label: "site", value: site.bytes },
-      identity.Fact { label: "rack", value: rack.bytes },
-    ])
-  })
+  List.filled_by(places.size, number => placed("s{number}", places[number], template))
 }
 
 test "a template is found though any two neighbors share a fact" {
@@ -206,26 +207,75 @@ test "a path's template is found though servers share facts" {
 test "a server that lacks its file doesn't get another blamed" {
   places: List<(Place, Place)> = [(:east, :south), (:east, :north), (:east, :north)]
   servers = placed_fleet("d/s1,#=a", places)
-  expect oddities_among(servers + placed_fleet("", places + [(:east, :south)])[3..])
-    == `d/s1,{rack}:[3]`
+  expect oddities_among(servers + [placed("s3", (:east, :south), "")]) == `d/s1,{rack}:[3]`
   expect oddities_among(servers + [sample("s3", "d?")]) == ""
 }
 
-type Slot = site | rack | own | first | place(Place)
+type Slot = site | rack | own | first | suffix | place(Place)
 type Places = List<(Place, Place)> where it.size <= 6
+
+fn Slot.word(self) -> Text {
+  match self {
+    :site => "%"
+    :rack => "#"
+    :own => "@"
+    :first => "s0"
+    :suffix => "2"
+    :place(place) => place.name
+  }
+}
 
 test "files made from one template agree, whatever facts they share" (
   slots: List<Slot>,
   places: Places,
 ) {
-  words = slots.map(slot => match slot {
-    :site => "%"
-    :rack => "#"
-    :own => "@"
-    :first => "s0"
-    :place(place) => place.name
-  })
-
+  words = slots.map(Slot.word)
   template = each("f={words.join(",")}", "f={words.join(";")}", "f,{words.join(",")}=a")
   expect oddities_among(placed_fleet(template, places)) == ""
+}
+
+type Release = older | newer | missing | unreadable
+data Member { place: (Place, Place), release: Release }
+type Members = List<Member> where 1 <= it.size <= 6
+
+// Some of these begin or end another, and one is a fact of other servers.
+const tangled_names: List<Text> = ["s0", "s0-2", "s1", "north", "s0-2-2", "north-s0"]
+
+// Each release is a template, which goes in place of the * in `tree`.
+fn released_fleet(tree: Str, templates: [List<Slot>; 2], members: Members) -> List<Frozen<Server>> {
+  List.filled_by(members.size, at => {
+    release = members[at].release
+    placed(tangled_names[at], members[at].place, match release {
+      :older | :newer =>
+        tree.replace("*", "{templates[Int(release)].map(Slot.word).join("-")}-{release.name}")
+      :missing => ""
+      :unreadable => "d?"
+    })
+  })
+}
+
+// For each version of each path, the servers that have it.
+fn camps_in(table: [rows.Row]) -> List<List<Int>> {
+  var camps = Map<(List<u8>, vote.Choice), List<Int>>()
+  for row in table {
+    for at, ballot in row.ballots {
+      if ballot is some(choice) and row.versions[choice].value != :absent {
+        camps.get_or_insert((row.path, choice), []).push(at)
+      }
+    }
+  }
+
+  camps.values().sorted()
+}
+
+test "servers agree exactly if they have the same release" (
+  templates: [List<Slot>; 2],
+  members: Members,
+) {
+  servers = released_fleet(each("d/f=*", "d/l->*", "d/*=a"), templates, members)
+  expected = List
+    .filled_by(members.size, at => Int(at))
+    .filter(at => members[at].release is :older | :newer)
+    .group_by(at => members[at].release)
+  expect camps_in(rows.line_up(servers)) == expected.values().sorted()
 }
