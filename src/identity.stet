@@ -146,7 +146,16 @@ fn Cursor.size_of_fact(self, label: Str) -> Size? {
   if is_word_at(@text, @at, own.value) { own.value.size } else { none }
 }
 
-fn mask_for(label: [u8]) -> List<u8> { concat([[fence], label, [fence]]) }
+// The facts that stand as whole words at this place in the text.
+pub fn Identity.facts_at(self, text: [u8], at: Size) -> List<Fact> {
+  @facts.filter(fact => is_word_at(text, at, fact.value))
+}
+
+pub fn Identity.has_fact_at(self, text: [u8], at: Size) -> Bool {
+  @facts.any(fact => is_word_at(text, at, fact.value))
+}
+
+pub fn mask_for(label: [u8]) -> List<u8> { concat([[fence], label, [fence]]) }
 
 fn is_word_at(text: [u8], at: Size, word: [u8]) -> Bool {
   not is_alphanumeric(text.get(at - 1))
