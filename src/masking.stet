@@ -4,6 +4,7 @@ import parallel
 import sha256
 import ./identity { Cursor, Identity }
 import ./server { Digest, Server, Version }
+import ./templates
 import ./vote
 
 // One server's copy of something that's compared in pieces, as a file is in lines.
@@ -193,55 +194,6 @@ fn is_better_mask(
   })
 }
 
-fn with_masked_lines(text: [u8], masks: Masks) -> List<u8> {
-  claim every owner: Identity {
-    if are_faithful(masks, owner) { hides_only_facts(result, text, owner) }
-  }
-
-  var masked = List<u8>()
-  spec var at = 0
-  for line in text.split('\n') {
-    invariant 0 <= at <= text.size + 1
-    invariant if at <= text.size {
-      _rest.remaining() == text[at..].parts('\n')
-    } else {
-      _rest.remaining().size == 0
-    }
-
-    invariant at == 0 or masked.last() == '\n'
-    invariant every owner: Identity {
-      if are_faithful(masks, owner) and not text.has(0) {
-        owner.spells(masked, (text + ['\n'])[..at])
-      }
-    }
-
-    prove text.has(0) or not line.has(0)
-    prove every owner: Identity {
-      if are_faithful(masks, owner) and not text.has(0) {
-        owner.spells(masked + (masks.get(line) else line), (text + ['\n'])[..at] + line)
-      }
-    } by {
-      if masks.get(line) is some(replacement) {
-        identity.spellings_join(owner, masked, replacement)
-      } else {
-        identity.plain_bytes_are_kept(owner, masked, line)
-      }
-    }
-
-    spec at += line.size + 1
-    if masks.get(line) is some(replacement) {
-      masked.extend(replacement)
-    } else {
-      masked.extend(line)
-    }
-
-    masked.push('\n')
-  }
-
-  _ = masked.pop()
-  masked
-}
-
 // Nothing has changed but the text, and that only where it had the owner's facts.
 pub spec fn is_masked_copy(masked: Version?, held: Version?, owner: Identity) -> Bool {
   original = held else return masked is none
@@ -298,63 +250,42 @@ fn masked_texts(copies: [Version?], servers: [Frozen<Server>]) -> List<(Size, Li
     }
   }
 
+  if documents.all(document => document.text == documents[0].text) { return [] }
   if not documents.any(document => document.owner.may_appear_in(document.text)) { return [] }
 
-  // Most copies fit one template as a whole. The rest are decided line by line.
-  best = best_template(documents)
-  line_masks = choose_masks(documents, '\n')
-  List.filled_by(documents.size, at => {
-    (documents[at].server, documents[at].masked(best, line_masks[at]))
-  })
-}
-
-fn Document.masked(self, best: [u8]?, line_masks: Masks) -> List<u8> {
-  claim if are_faithful(line_masks, @owner) { hides_only_facts(result, @text, @owner) }
-
-  if best is some(template) and @fits(template) { return template }
-  with_masked_lines(@text, line_masks)
-}
-
-fn Document.fits(self, template: [u8]) -> Bool { @owner.unmask(template) == @text }
-
-fn common_template(documents: [Document]) -> List<u8>? {
-  identity.common_template(documents.map(document => Cursor {
+  chosen = choose_templates(documents.map(document => templates.Document {
     owner: document.owner,
     text: document.text,
   }))
+
+  List.filled_by(
+    documents.size,
+    at => (documents[at].server, masked_text(documents[at], chosen[at])),
+  )
 }
 
-// A template that fits a majority fits two neighbors in a circle, so neighbors are tried first.
-fn best_template(documents: [Document]) -> List<u8>? {
-  var templates = Set<List<u8>>()
-  for at, document in documents {
-    next = documents[(at + 1) % documents.size]
-    if document.text == next.text { templates.add(document.text) }
-    if common_template([document, next]) is some(template) { templates.add(template) }
+// The template that fits the most copies takes them, and so on with the rest. In a tie, the one
+// with the fewest masks wins. A copy that's like no other gets none.
+fn choose_templates(documents: [templates.Document]) -> List<List<u8>?> {
+  var chosen: List<List<u8>?> = List.filled(documents.size, none)
+  var families = templates.families(documents)
+  families.sort_by_int(family => family.template.count(byte => byte == identity.fence))
+  while families.find_max_by(family => family.members.size) is some(largest) {
+    winner = families.remove(largest)
+    for at in winner.members { chosen[at] = winner.template }
+    for edit family in families { family.members.retain(at => chosen[at] is none) }
+    families.retain(family => family.members.size > 1)
   }
 
-  best = try most_fitting(templates.keys(), documents)
-
-  // Two servers in one rack can't tell a fixed word from their rack's name. More of them may.
-  example = documents.first_where(document => document.fits(best)) else return best
-  near_misses = documents.filter(document => {
-    not document.fits(best) and common_template([example, document]) is not none
-  })
-
-  if near_misses.is_empty() { return best }
-  alike = documents.filter(document => document.fits(best)) + near_misses
-  wider = common_template(alike) else return best
-  most_fitting([best, wider], documents)
+  chosen
 }
 
-// In a tie, the one with the fewest masks wins.
-fn most_fitting(templates: [List<u8>], documents: [Document]) -> List<u8>? {
-  templates.max_by(template => {
-    (
-      documents.count(document => document.fits(template)),
-      -template.count(byte => byte == identity.fence),
-    )
-  })
+fn masked_text(document: Document, chosen: List<u8>?) -> List<u8> {
+  claim hides_only_facts(result, document.text, document.owner)
+
+  template = chosen else return document.owner.mask(document.text)
+  if document.owner.unmask(template) != document.text { panic("a template fits its family") }
+  template
 }
 
 fn text_of(version: Version) -> [u8]? {
