@@ -102,50 +102,6 @@ pub fn Identity.mask(self, text: [u8]) -> List<u8> {
   masked
 }
 
-// Reads one server's text from left to right.
-pub data Cursor { owner: read Identity, text: [u8], at: Size = 0 }
-
-// Returns the masked text that all of these texts could have been made from.
-pub fn common_template(take cursors: List<Cursor>) -> List<u8>? {
-  require not cursors.is_empty()
-
-  var template = List<u8>()
-  while cursors[0].text.get(cursors[0].at) is some(byte) {
-    if label_at_all(cursors) is some(label) {
-      template.extend(mask_for(label))
-      for edit cursor in cursors {
-        cursor.at += cursor.size_of_fact(label) else panic("all of them have it")
-      }
-    } else {
-      template.push(byte)
-      for edit cursor in cursors {
-        if cursor.text.get(cursor.at) != byte { return none }
-        cursor.at += 1
-      }
-    }
-  }
-
-  if cursors.all(cursor => cursor.at == cursor.text.size) { template } else { none }
-}
-
-fn label_at_all(cursors: [Cursor]) -> Label? {
-  first = cursors[0]
-  for fact in first.owner.facts {
-    if is_word_at(first.text, first.at, fact.value)
-        and cursors[1..].all(cursor => cursor.size_of_fact(fact.label) is not none) {
-      return fact.label
-    }
-  }
-
-  none
-}
-
-// Returns none unless the server's own value for this label comes next.
-fn Cursor.size_of_fact(self, label: Str) -> Size? {
-  own = try @owner.facts.first_where(fact => fact.label == label)
-  if is_word_at(@text, @at, own.value) { own.value.size } else { none }
-}
-
 // The facts that stand as whole words at this place in the text.
 pub fn Identity.facts_at(self, text: [u8], at: Size) -> List<Fact> {
   @facts.filter(fact => is_word_at(text, at, fact.value))

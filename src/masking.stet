@@ -1,90 +1,20 @@
 // Decides which mentions of a server's own name to mask. Masking them all would invent differences:
 // if every server says "ntp web1", then web1's line isn't about itself. So the peers decide.
-import parallel
 import sha256
-import ./identity { Cursor, Identity }
-import ./server { Digest, Server, Version }
-import ./templates
+import ./identity { Identity }
+import ./server { Digest, Server, TreePath, Version }
+import ./templates { Document }
 import ./vote
 
-// One server's copy of something that's compared in pieces, as a file is in lines.
-data Document { server: Size, owner: read Identity, text: [u8] }
+// The paths of one server that are to be masked, and what each becomes.
+pub type Masks = Map<TreePath, TreePath>
 
-// The pieces of one document that are to be masked, and what each becomes.
-pub type Masks = Map<List<u8>, List<u8>>
-
-// Each mask hides only the owner's facts. No path, link or text file has a NUL.
-spec fn are_faithful(masks: Masks, owner: Identity) -> Bool {
-  every piece, masked in masks { piece.has(0) or owner.spells(masked, piece) }
-}
-
-// How many documents have a piece word for word, how many have it with their own facts in it, and
-// for how many those are the same, as for servers that share a rack.
-data Usage { as_written: Size, as_masked: Size, as_both: Size }
-
-fn stays_as_written(usage: Usage, document_count: Size) -> Bool {
-  is_used_by_others = usage.as_written > usage.as_both
-  is_used_by_others
-    and (usage.as_written >= usage.as_masked or vote.is_majority(usage.as_written, document_count))
-}
-
-fn possible_masks(document: Document, separator: u8) -> Masks {
-  claim are_faithful(result, document.owner)
-
-  var masks = Masks()
-  if not document.owner.may_appear_in(document.text) { return masks }
-  for piece in document.text.split(separator) {
-    if not document.owner.may_appear_in(piece) { continue }
-    masked = document.owner.mask(piece)
-    if masked != piece { masks[piece] = masked }
-  }
-
-  masks
-}
-
-fn choose_masks(documents: [Document], separator: u8) -> List<Masks> {
-  claim result.size == documents.size
-  claim every at, masks in result { are_faithful(masks, documents[at].owner) }
-
-  var chosen = documents.map(document => possible_masks(document, separator))
-  var as_written = Map<List<u8>, Int>(), as_masked = Map<List<u8>, Int>()
-  var as_both = Map<(List<u8>, List<u8>), Int>()
-  for masks in chosen {
-    for piece, masked in masks {
-      as_written[piece] = 0
-      as_masked.increment(masked)
-      as_both.increment((piece, masked))
-    }
-  }
-
-  if as_written.is_empty() { return chosen }
-  for document in documents {
-    var counted = Set<List<u8>>()
-    for piece in document.text.split(separator) {
-      if as_written.has(piece) { counted.add(piece) }
-    }
-
-    for piece in counted { as_written.increment(piece) }
-  }
-
-  for edit masks in chosen {
-    masks.retain((piece, masked) => {
-      usage = Usage {
-        as_written: as_written.get(piece) else panic("it was counted"),
-        as_masked: as_masked.get(masked) else panic("it was counted"),
-        as_both: as_both.get((piece, masked)) else panic("it was counted"),
-      }
-
-      not stays_as_written(usage, documents.size)
-    })
-  }
-
-  chosen
-}
-
+// No path, link or text file has a NUL.
 pub spec fn hides_only_facts(masked: [u8], text: [u8], owner: Identity) -> Bool {
   text.has(0) or owner.filled_in(masked) == text
 }
+
+fn mask_count(masked: [u8]) -> Size { masked.count(byte => byte == identity.fence) / 2 }
 
 // Returns the paths of each server that are named after it, such as ssl/web1.pem.
 pub fn path_masks(servers: [Frozen<Server>]) -> List<Masks> {
@@ -93,105 +23,97 @@ pub fn path_masks(servers: [Frozen<Server>]) -> List<Masks> {
     every path, masked in masks { hides_only_facts(masked, path, servers[at].identity) }
   }
 
-  listings = servers.map(member => member.entries.keys().join([0]))
-  documents = List.filled_by(servers.size, at => Document {
-    server: at,
-    owner: servers[at].identity,
-    text: listings[at],
-  })
-
-  var chosen = choose_masks(documents, 0)
-  reach = reach_of_masks(documents.map(document => possible_masks(document, 0)), servers)
-  for at, edit masks in chosen {
-    for masked, count in reach {
-      if count == 1 { continue }  // It can't be better, and there may be thousands like it.
-      path = servers[at].identity.unmask(masked)
-      if is_better_mask(masked, path, masks, reach, servers) { masks[path] = masked }
-    }
-  }
-
+  reach = reach_of_masks(servers)
+  var chosen = widest_masks(reach, servers)
+  for (at, path) in paths_to_leave(chosen, reach, servers) { _ = chosen[at].swap_remove(path) }
   chosen
 }
 
-// How many servers have each masked path, once their own facts are filled in.
-type Reach = Map<List<u8>, Size>
-
-fn reach_of_masks(possible: [Masks], servers: [Frozen<Server>]) -> Reach {
-  var owners = Map<List<u8>, Size>()
-  for at, masks in possible {
-    for _, masked in masks { _ = owners.get_or_insert(masked, at) }
-  }
-
-  counted = parallel.map(owners.entry_list(), entry => {
-    var counts: List<(List<u8>, Size)> = [(entry.key, count_holders(entry.key, servers))]
-    if counts[0].1 < servers.size
-        and template_for_all(entry.key, servers[entry.value].identity, possible, servers)
-          is some(template) {
-      counts.push((template, count_holders(template, servers)))
-    }
-
-    counts
-  })
-
-  Map.of_pairs(counted.flat_map(counts => counts))
-}
-
-fn count_holders(masked: [u8], servers: [Frozen<Server>]) -> Size {
-  servers.count(member => member.entries.has(member.identity.unmask(masked)))
-}
-
-// If every server is named in "{name}/web1-web2", none shows by itself which names are fixed.
-fn template_for_all(
-  masked: [u8],
-  owner: Identity,
-  possible: [Masks],
-  servers: [Frozen<Server>],
-) -> List<u8>? {
-  own_path = owner.unmask(masked)
-  own = Cursor { owner, text: own_path }
-  var template = copy masked, paths = List<List<u8>>()
-  for at, member in servers {
-    expected = member.identity.unmask(template)
-    if member.entries.has(expected) {
-      paths.push(expected)
-      continue
-    }
-
-    paths.push(try counterpart_of(own, member.identity, possible[at]))
-    cursors = List.filled_by(paths.size, i => Cursor { owner: servers[i].identity, text: paths[i] })
-    template = try identity.common_template(cursors + [own])
-  }
-
-  template
-}
-
-// One of a peer's paths that could have been made from the same template as `own`.
-fn counterpart_of(own: Cursor, peer: Identity, masks: Masks) -> List<u8>? {
-  for path, _ in masks {
-    if identity.common_template([own, Cursor { owner: peer, text: path }]) is not none {
-      return path
-    }
-  }
-
-  none
-}
+// The servers that have each masked path, once their own facts are filled in.
+type Reach = Map<TreePath, Set<Size>>
 
 // By itself, web1 takes web1-to-web1 for "{name}-to-{name}". Its peers may show that it's their
-// "{name}-to-web1". A path that was left as written is masked only if it's a coincidence, as when
-// web1's "{name}-to-web2" is also web2's "web1-to-{name}".
-fn is_better_mask(
-  masked: [u8],
-  path: [u8],
-  masks: Masks,
+// "{name}-to-web1".
+fn reach_of_masks(servers: [Frozen<Server>]) -> Reach {
+  var reach = Reach(), documents = List<Document>(), holders = List<Size>()
+  for at, member in servers {
+    for path, _ in member.entries {
+      if not member.identity.may_appear_in(path) { continue }
+      masked = member.identity.mask(path)
+      if masked == path { continue }
+      reach.get_or_insert(masked, Set()).add(at)
+      documents.push(Document { owner: member.identity, text: path })
+      holders.push(at)
+    }
+  }
+
+  for family in templates.families(documents) {
+    if family.template.has(identity.fence) {
+      reach[family.template] = Set.of(family.members.map(member => holders[member]))
+    }
+  }
+
+  reach
+}
+
+// Gives each path the mask that most servers have. In a tie, the one with the most facts wins,
+// since it's the best guess at where a server that lacks the path, or can't be read, would have it.
+fn widest_masks(reach: Reach, servers: [Frozen<Server>]) -> List<Masks> {
+  claim result.size == servers.size
+  claim every at, masks in result {
+    every path, masked in masks { hides_only_facts(masked, path, servers[at].identity) }
+  }
+
+  var widest = List.filled(servers.size, Masks())
+  for masked in reach.keys().sorted_by(key => (-reach[key].size, -mask_count(key))) {
+    for at in reach[masked] {
+      path = servers[at].identity.unmask(masked)
+      if not widest[at].has(path) { widest[at][path] = masked }
+    }
+  }
+
+  widest
+}
+
+// Returns each server and path whose mask is to be dropped, since others have it word for word.
+fn paths_to_leave(
+  widest: [Masks],
   reach: Reach,
   servers: [Frozen<Server>],
-) -> Bool {
-  if masks.get(path) is some(current) { return reach[masked] > reach[current] }
-  if reach[masked] < servers.size { return false }
-  holders = servers.filter(member => member.entries.has(path))
-  holders.size < servers.size and holders.all(member => {
-    reach.any((other, count) => count == servers.size and member.identity.unmask(other) == path)
-  })
+) -> List<(Size, TreePath)> {
+  var to_leave = List<(Size, TreePath)>()
+  for path, holders in holders_of(widest.flat_map(masks => masks.keys()), servers) {
+    by_mask = holders.group_by(at => copy (widest[at].get(path) else path))
+    if by_mask.size == 1 { continue }
+
+    // It can be a coincidence, as when web1's "{name}-to-web2" is also web2's "web1-to-{name}".
+    if by_mask.all((masked, _) => masked != path and reach[masked].size > holders.size) { continue }
+
+    for masked, takers in by_mask {
+      if masked != path and stays_as_written(holders, reach[masked]) {
+        for at in takers { to_leave.push((at, path)) }
+      }
+    }
+  }
+
+  to_leave
+}
+
+fn holders_of(paths: [TreePath], servers: [Frozen<Server>]) -> Map<TreePath, List<Size>> {
+  var holders = Map.of(paths, path => (path, List<Size>()))
+  for at, member in servers {
+    for path, _ in member.entries {
+      if edit holders.get(path) is some(known) { known.push(at) }
+    }
+  }
+
+  holders
+}
+
+// Only servers that are seen to have the path in one form or the other have a say.
+fn stays_as_written(as_written: [Size], as_masked: Set<Size>) -> Bool {
+  either = as_masked.size + as_written.count(at => not as_masked.has(at))
+  as_written.size >= as_masked.size or vote.is_majority(as_written.size, either)
 }
 
 // Nothing has changed but the text, and that only where it had the owner's facts.
@@ -235,41 +157,36 @@ fn masked_texts(copies: [Version?], servers: [Frozen<Server>]) -> List<(Size, Li
       and hides_only_facts(masked, text, servers[at].identity)
   }
 
-  var documents = List<Document>()
+  var documents = List<Document>(), holders = List<Size>()
   for at, held in copies {
-    invariant every document in documents {
-      document.server < at
-        and document.server < servers.size
-        and identical(document.owner, servers[document.server].identity)
-        and copies[document.server] is some(version)
-        and text_of(version) == document.text
+    invariant holders.size == documents.size
+    invariant every i, holder in holders {
+      holder < at
+        and holder < servers.size
+        and identical(documents[i].owner, servers[holder].identity)
+        and copies[holder] is some(version)
+        and text_of(version) == documents[i].text
     }
 
     if held is some(version) and text_of(version) is some(text) {
-      documents.push(Document { server: at, owner: servers[at].identity, text })
+      documents.push(Document { owner: servers[at].identity, text })
+      holders.push(at)
     }
   }
 
   if documents.all(document => document.text == documents[0].text) { return [] }
   if not documents.any(document => document.owner.may_appear_in(document.text)) { return [] }
 
-  chosen = choose_templates(documents.map(document => templates.Document {
-    owner: document.owner,
-    text: document.text,
-  }))
-
-  List.filled_by(
-    documents.size,
-    at => (documents[at].server, masked_text(documents[at], chosen[at])),
-  )
+  chosen = choose_templates(documents)
+  List.filled_by(documents.size, at => (holders[at], masked_text(documents[at], chosen[at])))
 }
 
 // The template that fits the most copies takes them, and so on with the rest. In a tie, the one
 // with the fewest masks wins. A copy that's like no other gets none.
-fn choose_templates(documents: [templates.Document]) -> List<List<u8>?> {
+fn choose_templates(documents: [Document]) -> List<List<u8>?> {
   var chosen: List<List<u8>?> = List.filled(documents.size, none)
   var families = templates.families(documents)
-  families.sort_by_int(family => family.template.count(byte => byte == identity.fence))
+  families.sort_by_int(family => mask_count(family.template))
   while families.find_max_by(family => family.members.size) is some(largest) {
     winner = families.remove(largest)
     for at in winner.members { chosen[at] = winner.template }

@@ -211,6 +211,11 @@ test "a server that lacks its file doesn't get another blamed" {
   expect oddities_among(servers + [sample("s3", "d?")]) == ""
 }
 
+test "an unreadable folder that's named after a rare fact casts no vote" {
+  servers = placed_fleet("%/@=a", [(:east, :north), (:east, :north)])
+  expect oddities_among(servers + [placed("s2", (:south, :north), "%?")]) == ""
+}
+
 type Slot = site | rack | own | first | suffix | place(Place)
 type Places = List<(Place, Place)> where it.size <= 6
 
