@@ -108,7 +108,8 @@ pub fn Identity.facts_at(self, text: [u8], at: Size) -> List<Fact> {
 }
 
 pub fn Identity.has_fact_at(self, text: [u8], at: Size) -> Bool {
-  @facts.any(fact => is_word_at(text, at, fact.value))
+  byte = text.get(at) else return false
+  @facts.any(fact => fact.value[0] == byte and is_word_at(text, at, fact.value))
 }
 
 pub fn mask_for(label: [u8]) -> List<u8> { concat([[fence], label, [fence]]) }

@@ -49,7 +49,7 @@ fn reach_of_masks(servers: [Frozen<Server>]) -> Reach {
 
   for family in templates.families(documents) {
     if family.template.has(identity.fence) {
-      reach[family.template] = Set.of(family.members.map(member => holders[member]))
+      reach.get_or_insert(family.template, Set()).extend(family.members.map(at => holders[at]))
     }
   }
 

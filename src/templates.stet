@@ -3,6 +3,11 @@
 // both readings are tried: as that fact's mask, and as plain text.
 import ./identity { Identity }
 
+// Strays that share many facts can fit a vast number of templates by coincidence. So once a place
+// in a document has been in this many forks, it only joins larger ones. Six documents never need
+// more.
+const max_forks = 32
+
 // A file's contents, a link's target or a path, and the server that has it.
 pub data Document { owner: read Identity, text: [u8] }
 
@@ -14,7 +19,8 @@ data Cursor { document: Size, at: Size }
 // A reading to try. The cursors are past the first `kept` bytes of the template, and then `piece`.
 data Branch { kept: Size, piece: List<u8>, cursors: List<Cursor> }
 
-// Any documents that share a template are together in some family. Families may overlap.
+// Any documents that share a template are together in some family, short of `max_forks`. Families
+// may overlap.
 pub fn families(documents: [Document]) -> List<Family> {
   starts = List.filled_by(documents.size, document => Cursor { document, at: 0 })
   var untried: List<Branch> = [Branch { kept: 0, piece: [], cursors: starts }]
@@ -29,7 +35,7 @@ pub fn families(documents: [Document]) -> List<Family> {
       for edit cursor in cursors { cursor.at += 1 }
     }
 
-    if forks.covers(cursors) { continue }
+    cursors = forks.worth_following(cursors)
     ended = cursors.filter(cursor => cursor.at == documents[cursor.document].text.size)
     if ended.size > 1 {
       found.push(Family { template, members: ended.map(cursor => cursor.document) })
@@ -84,18 +90,20 @@ fn mask_branches(kept: Size, cursors: [Cursor], documents: [Document]) -> List<B
   })
 }
 
-// The places at which a mask was tried, numbered in order. Cursors that were all at one of them can
-// find nothing new from there. Without that, each mask could double the search.
-type Forks { count: Size = 0, by_cursor: Map<Cursor, List<Size>> = Map() }
+// A fork is a set of cursors at which a mask was tried. It's known by its position in `sizes`.
+type Forks { sizes: List<Size> = [], by_cursor: Map<Cursor, List<Size>> = Map() }
 
 fn Forks.add(edit self, cursors: [Cursor]) {
-  for cursor in cursors { @by_cursor.get_or_insert(cursor, []).push(@count) }
-  @count += 1
+  for cursor in cursors { @by_cursor.get_or_insert(cursor, []).push(@sizes.size) }
+  @sizes.push(cursors.size)
 }
 
-fn Forks.covers(self, cursors: [Cursor]) -> Bool {
-  candidates = @by_cursor.get(cursors[0]) else return false
-  candidates.any(
-    fork => cursors.all(cursor => @by_cursor.get(cursor) is some(own) and own.has(fork))
-  )
+fn Forks.at(self, cursor: Cursor) -> [Size] { @by_cursor.get(cursor) else [] }
+
+fn Forks.worth_following(self, cursors: [Cursor]) -> List<Cursor> {
+  // Cursors that were all in one fork can find nothing new.
+  if @at(cursors[0]).any(fork => cursors.all(cursor => @at(cursor).has(fork))) { return [] }
+  cursors.filter(cursor => {
+    @at(cursor).size < max_forks or @at(cursor).all(fork => @sizes[fork] < cursors.size)
+  })
 }

@@ -1,3 +1,4 @@
+import random
 import ./identity { Fact }
 import ./wording { printable }
 
@@ -13,19 +14,42 @@ test "a text can be in several families" {
     == [`ntp {name} [0, 2]`, "ntp a [0, 1]"]
 }
 
-test "many mentions of shared facts don't multiply the search" {
-  labels = ["a", "b", "c", "d", "e", "f"]
-  owners = List.filled_by(64, number => {
-    Identity("s{number}", List.filled_by(6, bit => {
+const labels: List<Text> = ["a", "b", "c", "d", "e", "f"]
+
+// Each has a fact for each bit of its number.
+fn owners_by_bits(count: Size) -> List<Identity> {
+  List.filled_by(count, number => {
+    facts = List.filled_by(labels.size, bit => {
       Fact { label: labels[bit], value: "{(number >> bit) & 1}".bytes }
-    }))
+    })
+
+    Identity("s{number}", facts)
+  })
+}
+
+fn every_fact(times: Size) -> Text { labels.map(label => "\0{label}\0 ").join("").repeat(times) }
+
+test "many mentions of shared facts don't multiply the search" {
+  owners = owners_by_bits(64)
+  texts = owners.map(owner => owner.unmask(every_fact(5)).utf8_lossy())
+  found = families(documents_of(owners, texts))
+  expect found[0].template == every_fact(5).bytes and found[0].members.size == 64
+  expect found.size < 10
+}
+
+test "coincidences among strays don't hide the majority" {
+  var rng = random.new(1)
+  owners = owners_by_bits(128)
+  texts = List.filled_by(128, number => {
+    if number < 65 {
+      return owners[number].unmask("0 1 ".repeat(6) + every_fact(2)).utf8_lossy()
+    }
+
+    List.filled_by(24, _ => "{rng.below(2)} ").join("")
   })
 
-  template = labels.map(label => "\0{label}\0 ").join("").repeat(5)
-  texts = owners.map(owner => owner.unmask(template).utf8_lossy())
   found = families(documents_of(owners, texts))
-  expect found[0].template == template.bytes and found[0].members.size == 64
-  expect found.size < 10
+  expect found.any(family => family.members.count(number => number < 65) == 65)
 }
 
 table Word | text: Str {
