@@ -246,6 +246,13 @@ test "--ignore leaves paths out, even unreadable ones" with scenarios {
   })
 }
 
+test "a pattern may begin with #" with scenarios {
+  with_servers("w1 w2 w3", () => {
+    for n in 1..=3 { put("w{n}", "#motd#", "{n}") }
+    expect run_command("{each("--ignore", "--varies")} '#*#' w1 w2 w3").exit_code == 0
+  })
+}
+
 test "--varies excuses a file's contents, but not its absence" with scenarios {
   with_servers("w1 w2 w3", () => {
     put("w1", "host_key", "one")
