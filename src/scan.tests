@@ -128,3 +128,11 @@ test "a pipe is recorded by its kind and mode, and an owner isn't recorded" {
   file_details.chmod("web1", 0o700)
   expect scan_web1() == scanned
 }
+
+test "a pattern matches its own name, whatever it begins with" {
+  first = Char(u8(each(0x21..0x7f)))
+  if first is '!' | '/' | '[' | '\\' { return }  // These have a meaning in a pattern.
+  name = "{first}x"
+  scope = Scope([name], [name])
+  expect scope.ignored.ignores(name, false) and scope.varying.ignores(name, false)
+}
