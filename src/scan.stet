@@ -15,10 +15,13 @@ pub data Source { name: Text, identity: Identity, folder: Path }
 pub data Scope { ignored: Gitignore, varying: Gitignore }
 
 pub fn Scope.new(ignored: [Text] = [], varying: [Text] = []) -> Scope {
-  Scope {
-    ignored: glob.parse_gitignore(ignored.join("\n")),
-    varying: glob.parse_gitignore(varying.join("\n")),
-  }
+  Scope { ignored: rules_of(ignored), varying: rules_of(varying) }
+}
+
+// A leading # is escaped, or the pattern would be taken for a comment.
+fn rules_of(patterns: [Text]) -> Gitignore {
+  lines = patterns.map(pattern => if pattern.starts_with("#") { "\\{pattern}" } else { pattern })
+  glob.parse_gitignore(lines.join("\n"))
 }
 
 fn covers(patterns: Gitignore, found: WalkEntry) -> Bool {
