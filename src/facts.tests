@@ -4,6 +4,11 @@ test "cells are trimmed, and an empty one is no fact" {
   expect facts.get("web2") == [Fact { label: "rack", value: "b,7".bytes }]
 }
 
+test "a spreadsheet's empty rows are skipped" {
+  empty = each("", ",", " , ", `"",""`)
+  expect parse("host,ip\n{empty}\nweb1,1\n{empty}\n").keys() == ["web1"]
+}
+
 test "a file that could be misread is refused" {
   expect parse("host;ip\nweb1;10.0.0.1") fails Problem.no_facts
   expect parse("host,name\nweb1,x") fails Problem.bad_label("name")
