@@ -32,6 +32,7 @@ fn read_rows(text: Str) -> Facts {
 
   var facts = Facts()
   while reader.next() {
+    if reader.row.all(cell => cell.is_blank()) { continue }
     name = reader.row[0].trim()
     if facts.has(name) { fail Problem.repeated_server(name) }
     edit own = facts.get_or_insert(name, [])
