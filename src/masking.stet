@@ -2,7 +2,7 @@
 // if every server says "ntp web1", then web1's line isn't about itself. So the peers decide.
 import sha256
 import ./identity { Identity }
-import ./server { Digest, Server, TreePath, Version }
+import ./server { Digest, Server, TreePath, Value, Version }
 import ./templates { Document }
 import ./vote
 
@@ -128,6 +128,12 @@ pub spec fn is_masked_copy(masked: Version?, held: Version?, owner: Identity) ->
       and digest == digest_of(text.value)
       and hides_only_facts(text.value, written.value, owner)
     else => false
+  }
+}
+
+pub spec fn is_masked_value(value: Value, held: Version, owner: Identity) -> Bool {
+  any masked: Version {
+    masked.value == value and is_masked_copy(masked, held, owner)
   }
 }
 

@@ -88,8 +88,8 @@ spec fn own_version(member: Server, path: [u8]) -> Version? {
   member.version_at(member.identity.filled_in(path))
 }
 
-// A server votes exactly if its copy could be checked. It votes for absent if it has nothing there,
-// and otherwise only if that wins, so a file that it has is never called missing.
+// A server votes exactly if its copy could be checked, and for what it has there, once masked. Only
+// if absent wins may it vote for that instead, so a file that it has is never called missing.
 spec fn is_fair(row: Row, servers: [Frozen<Server>]) -> Bool {
   row.ballots.size == servers.size
     and (not servers.all(member => member.has_every_parent()) or every at, member in servers {
@@ -97,11 +97,8 @@ spec fn is_fair(row: Row, servers: [Frozen<Server>]) -> Bool {
         none => row.ballots[at] is none
         some(own) => row.ballots[at] is some(choice)
           and row.value_of(choice) is some(value)
-          and if own.value is :absent {
-            value is :absent
-          } else {
-            value is not :absent or vote.has_strict_majority(row.ballots, choice)
-          }
+          and (masking.is_masked_value(value, own, member.identity)
+            or value is :absent and vote.has_strict_majority(row.ballots, choice))
       }
     })
 }
@@ -116,6 +113,14 @@ fn row_at(path: [u8], servers: [Frozen<Server>], renamed: [Masks]) -> Row {
   row = row_of(path, copies)
   prove every at, held in unmasked {
     (held is none) == (row.ballots[at] is none) and is_absent(held) == (row.vote_of(at) == :absent)
+  }
+
+  prove every at, held in unmasked {
+    if held is some(own) {
+      copies[at] is some(masked)
+        and row.vote_of(at) == masked.value
+        and masking.is_masked_value(masked.value, own, servers[at].identity)
+    }
   }
 
   prove row.ballots.count(ballot => ballot is not none) == unmasked.count(held => held is not none)
