@@ -33,6 +33,17 @@ pub fn line_up(servers: [Frozen<Server>]) -> List<Row> {
 
   claim every row in result { is_fair(row, servers) }
 
+  // Whatever a server has counts as itself in some row, so no extra file can pass for absent.
+  claim every at, member in servers {
+    every path, _ in member.entries {
+      if not path.is_empty() and not path.has(0) and member.has_every_parent() {
+        any row in result {
+          member.identity.filled_in(row.path) == path and has_own_vote(row, at, member.value)
+        }
+      }
+    }
+  }
+
   renamed = masking.path_masks(servers)
   paths = row_paths(servers, renamed)
   table = parallel.map(paths, path => row_at(path, servers, renamed))
@@ -45,6 +56,23 @@ pub fn line_up(servers: [Frozen<Server>]) -> List<Row> {
     if not path.has(0) { identity.plain_bytes_are_kept(member.identity, [], path) }
     if paths.find(row_path(path, renamed[at])) is some(place) {
       prove masking.hides_only_facts(table[place].path, path, member.identity)
+    }
+  }
+
+  prove every at, member in servers {
+    every path, _ in member.entries {
+      if not path.is_empty() and not path.has(0) and member.has_every_parent() {
+        any row in table {
+          member.identity.filled_in(row.path) == path and has_own_vote(row, at, member.value)
+        }
+      }
+    }
+  } by {
+    identity.plain_bytes_are_kept(member.identity, [], path)
+    if paths.find(row_path(path, renamed[at])) is some(place) {
+      prove member.identity.filled_in(table[place].path) == path
+      prove is_own_row(table[place].path, member.value, renamed[at])
+      prove has_own_vote(table[place], at, member.value)
     }
   }
 
@@ -103,9 +131,26 @@ spec fn is_fair(row: Row, servers: [Frozen<Server>]) -> Bool {
     })
 }
 
+spec fn has_own_vote(row: Row, at: Int, member: Server) -> Bool {
+  own = own_version(member, row.path) else return true
+  row.vote_of(at) is some(value) and masking.is_masked_value(value, own, member.identity)
+}
+
+// What the server has for this row belongs to it, and isn't standing in.
+spec fn is_own_row(path: [u8], member: Server, renamed: Masks) -> Bool {
+  own_path = member.identity.filled_in(path)
+  (renamed.get(own_path) else own_path) == path
+}
+
 fn row_at(path: [u8], servers: [Frozen<Server>], renamed: [Masks]) -> Row {
+  require renamed.size == servers.size
   claim result.path == path
   claim is_fair(result, servers)
+  claim every at, member in servers {
+    if member.has_every_parent() and is_own_row(path, member.value, renamed[at]) {
+      has_own_vote(result, at, member.value)
+    }
+  }
 
   var copies = copies_at(path, servers, renamed)
   spec unmasked = copies
@@ -142,12 +187,14 @@ fn row_path(own_path: [u8], renamed: Masks) -> [u8] { renamed.get(own_path) else
 // stands in for the other only if most of the rest have something there. So it's neither an extra
 // file in that row nor a missing one.
 fn copies_at(path: [u8], servers: [Frozen<Server>], renamed: [Masks]) -> List<Version?> {
+  require renamed.size == servers.size
   claim result.size == servers.size
   claim every at, member in servers {
     if member.has_every_parent() {
       own = own_version(member.value, path)
       result[at] == own
         or own is not none
+          and not is_own_row(path, member.value, renamed[at])
           and is_absent(result[at])
           and 2 * result.count(is_absent) > result.count(held => held is not none)
     }
@@ -162,7 +209,10 @@ fn copies_at(path: [u8], servers: [Frozen<Server>], renamed: [Masks]) -> List<Ve
     }
 
     invariant every i in stand_ins {
-      i < at and copies[i] is not none and not is_absent(copies[i])
+      i < at
+        and copies[i] is not none
+        and not is_absent(copies[i])
+        and not is_own_row(path, servers[i].value, renamed[i])
     }
 
     invariant every j in 0..stand_ins.size {
@@ -193,7 +243,8 @@ fn copies_at(path: [u8], servers: [Frozen<Server>], renamed: [Masks]) -> List<Ve
     for done, at in stand_ins {
       invariant copies.size == found.size
       invariant every i, held in found {
-        copies[i] == held or held is not none and is_absent(copies[i]) and done > 0
+        copies[i] == held
+          or held is not none and is_absent(copies[i]) and done > 0 and stand_ins.has(i)
       }
 
       invariant every j in done..stand_ins.size {
