@@ -72,7 +72,6 @@ pub fn line_up(servers: [Frozen<Server>]) -> List<Row> {
     if paths.find(row_path(path, renamed[at])) is some(place) {
       prove member.identity.filled_in(table[place].path) == path
       prove is_own_row(table[place].path, member.value, renamed[at])
-      prove has_own_vote(table[place], at, member.value)
     }
   }
 

@@ -77,6 +77,8 @@ fn analyze(servers: [Frozen<Server>], tolerance: Size?) -> Survey {
   limit = tolerance else cluster.default_tolerance(median_path_count(servers))
   var survey = Survey { gaps: servers.flat_map(member => gaps_of(member.value)) }
   groupings = cluster.find_groups(rows.line_up(servers), servers.size, limit)
+
+  // Each server is counted once among the groupings, so one of them has it.
   prove every at in 0..servers.size {
     any grouping in groupings { grouping.members.has(at) }
   }
@@ -88,6 +90,8 @@ fn analyze(servers: [Frozen<Server>], tolerance: Size?) -> Survey {
 
     invariant survey.groups.sum(group => group.names.size) + survey.loners.size
       == groupings[..done].sum(earlier => earlier.members.size)
+
+    // The groups so far were judged by their own members.
     invariant every group in survey.groups {
       any judges: List<Frozen<Server>> {
         is_judged_by(group, judges) and judges.all(member => servers.has(member))
