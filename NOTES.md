@@ -3,11 +3,23 @@
 ## Open questions
 - Where does an unfinished rollout end, and a separate group begin? Both are servers that share
   differences from the rest, and the spec draws no line. Here the line is `--tolerance`, so a larger
-  rollout is shown as a nearby group and not as a finding, and a smaller role as a rollout.
+  rollout is shown as a nearby group and not as a finding, and a smaller role as a rollout. If 2 of
+  20 servers share changes to 4 of 12 files, the report says "no deviations" and exits with 0. Two
+  servers with unrelated edits to those files also become a group, and only dispute each other.
+  Should a tiny group beside a large one be a finding?
+- Should a rollout be recognized if it has reached exactly half of a group, or gives each server a
+  file of its own, such as a key? Here the first shows as disputed paths, and the keys as lone
+  deviations unless `--varies` names them.
 - If two of three servers say "web1", and web3 says "web3", who is odd? Here it's web3, since most
-  have that line word for word. From four servers up, it's the clone of web1.
+  have that line word for word. From four servers up, it's the clone of web1. Likewise, if one stray
+  copy puts a rack's r1.conf on most of a group, the other racks' servers are said to lack it.
 - Are a path's contents and mode voted on together or apart? Here they're one value, so a consensus
-  is always a copy that most servers really have.
+  is always a copy that most servers really have. But where the contents are disputed, an odd mode is
+  only shown as one side of the dispute.
+- Is a server that can't be read at all a finding? Here it's ungrouped, so the exit code is 1 and
+  not 3.
+- Is a list of all the peers but oneself an expected difference? Here it isn't masked. As a file it's
+  disputed, and as a folder each server is said to lack its own entry.
 
 ## Rules that must always hold
 1. A consensus is a value that more than half of the checked copies have, and every such value is
@@ -17,8 +29,8 @@
 3. A server is reported at a path exactly when its copy was checked and differs from its group's
    consensus. Each such deviation is reported once, as lone or as shared with others.
 4. The order in which servers are surveyed never changes the groups or the findings.
-5. Masking hides only a server's own name and facts, and invents no difference: if a group's copies
-   are identical, or were made from one template, they agree.
+5. Masking hides only a server's own name and facts, and invents no difference: copies that are
+   identical, or were made from one template, agree, unless a commoner template fits some of them.
 6. A survey changes nothing, and follows no link inside a server's folder.
 
 ## Other rules
@@ -29,15 +41,20 @@
   mode. One that's removed during the survey is absent.
 - An operand that's missing or isn't a folder is refused, and so are two with the same name.
 - A file with a NUL byte is binary, and is neither masked nor shown as a diff.
-- A name or a fact is masked only in its exact case, with no letter or digit on either side. The
-  folder web1.example.com gives both `{fqdn}` and `{name}`, so no fact can have those labels.
-- Copies that fit the commonest template are masked as it is. Otherwise a line or a path that names
-  its server stays unmasked if other servers have it word for word too, and those copies are a
-  majority, or at least as many as have their own name there.
+- A name or a fact is masked only in its exact case, with no ASCII letter or digit on either side.
+  The folder web1.example.com gives both `{fqdn}` and `{name}`, so no fact can have those labels.
+- The template that fits the most copies of a file or a link masks them, and so on with the rest. In
+  a tie, the one with the fewest masks wins. A copy that's like no other has all its own facts masked.
 - A path that fits several masks takes the one that most servers have, so web1-to-web1 can be the
-  others' `{name}-to-web1`. One that would stay unmasked is masked after all if some servers lack
-  it, and each that has it can read it as a mask that every server has.
-- Rows of `--facts` for servers that aren't surveyed are unused. Patterns match unmasked paths.
+  others' `{name}-to-web1`. In a tie, the one with the most masks wins.
+- A path stays unmasked if others have it word for word too, and its holders are at least as many as
+  have its mask, or a majority of those that have either. It's masked after all if they all give it
+  one mask, or each can give it a mask that more servers have.
+- If all have both web1.pem and `{name}.pem`, web1's one file is judged as both, and can be reported
+  as both. It counts as the second only if most of the other servers have that.
+- Rows of `--facts` that are empty, or whose server isn't exactly a folder's name, are unused. The
+  first row is always taken for the heading.
+- Patterns match unmasked paths, and one that begins with # is no comment.
 - Clusters merge, closest first, if their consensuses agree on at least half of the paths and differ
   at no more than the tolerance. A difference counts toward the tolerance only if at least two
   servers were seen on each side, so a single server needs only the half.
