@@ -3,17 +3,20 @@ import server/scenarios { CommandResult, main_host, run_command, write_file }
 
 // The machine has a folder for each of these servers, and all of them hold the same eight files.
 fn with_servers(names: Str, scene: fn()) {
-  scenarios.run(main, autostart: false, () => {
-    for file in "fstab group issue motd ntp passwd shells sudoers".words() {
-      put(names, file, "usual\n")
-    }
+  with_files(names, "fstab group issue motd ntp passwd shells sudoers", scene)
+}
 
+fn with_files(servers: Str, paths: Str, scene: fn()) {
+  scenarios.run(main, autostart: false, () => {
+    put(servers, paths, "usual\n")
     scene()
   })
 }
 
-fn put(servers: Str, path: Str, contents: Str) {
-  for name in servers.words() { write_file("{name}/{path}", contents) }
+fn put(servers: Str, paths: Str, contents: Str) {
+  for name in servers.words() {
+    for path in paths.words() { write_file("{name}/{path}", contents) }
+  }
 }
 
 fn deny(path: Str) { main_host().edit_disk(disk => disk.denied.push(path)) }
@@ -319,5 +322,160 @@ test "a dispute names every server on each side" with scenarios {
     put("w1 w3", "key", "")
     expect run_command("w1 w2 w3 w4").stdout
       .ends_with("key\n      file 0644 #e3b0c442: w1, w3\n      absent: w2, w4\n")
+  })
+}
+
+const six_webs = "web1 web2 web3 web4 web5 web6"
+const a_to_l = "a b c d e f g h i j k l"
+
+test "a rollout that's large enough to make a group is an offshoot" with scenarios {
+  with_files(six_webs, a_to_l, () => {
+    put("web4 web5", "a b c d", "new\n")
+    expected = """
+      Surveyed 6 servers and found 2 groups.
+        1 offshoot group
+
+      Group 1: 4 servers, with a consensus on 12 paths
+        Servers: web1, web2, web3, web6
+        Nearest: group 2, 4 paths apart
+
+      Group 2: 2 servers, with a consensus on 12 paths
+        Servers: web4, web5
+        Nearest: group 1, 4 paths apart
+
+        Offshoot of group 1, which may be an unfinished rollout
+          a: changed
+          b: changed
+          c: changed
+          d: changed
+
+      """
+    expect run_command(six_webs) == CommandResult { exit_code: 1, stdout: expected }
+  })
+}
+
+test "a group that only adds files is an offshoot, in either order" with scenarios {
+  with_files("web1 web2 web3 web4", "a b", () => {
+    for n in 1..=4 { put("web{n}", "hostname", "web{n}\n") }
+    put("web2 web3", "old/1 old/2 old/3 old/4", "left\n")
+    expected = """
+      Surveyed 4 servers and found 2 groups.
+        1 offshoot group
+
+      Group 1: 2 servers, with a consensus on 3 paths
+        Servers: web1, web4
+        Nearest: group 2, 5 paths apart
+
+      Group 2: 2 servers, with a consensus on 8 paths
+        Servers: web2, web3
+        Nearest: group 1, 5 paths apart
+
+        Offshoot of group 1, which may be an unfinished rollout
+          old: extra
+          old/1: extra
+          old/2: extra
+          old/3: extra
+          old/4: extra
+
+      """
+    expect run_command(each("web4 web3 web2 web1", "web2 web3 web1 web4"))
+      == CommandResult { exit_code: 1, stdout: expected }
+  })
+}
+
+test "a role of its own is no offshoot" with scenarios {
+  with_files("web1 web2 web3 db1 db2", "a b e f g h", () => {
+    put("web1 web2 web3", "c d", "usual\n")
+    put("db1 db2", "a", "new\n")
+    put("db1 db2", "x y", "own\n")
+    expected = """
+      Surveyed 5 servers and found 2 groups.
+        no deviations in what could be checked
+
+      Group 1: 3 servers, with a consensus on 8 paths
+        Servers: web1, web2, web3
+        Nearest: group 2, 5 paths apart
+
+      Group 2: 2 servers, with a consensus on 8 paths
+        Servers: db1, db2
+        Nearest: group 1, 5 paths apart
+
+      """
+    expect run_command("web1 web2 web3 db1 db2") == CommandResult { stdout: expected }
+  })
+}
+
+test "an offshoot is judged by its own members, and has no diffs" with scenarios {
+  with_files("{six_webs} web7", "a b f g h i j", () => {
+    put("web1 web2 web3 web4", "c d e", "usual\n")
+    put("web5 web6 web7", "a b", "new\n")
+    put("web5 web6 web7", "x y", "own\n")
+    put("web7", "j", "by hand\n")
+    expected = """
+      Surveyed 7 servers and found 2 groups.
+        1 lone deviation
+        1 offshoot group
+
+      Group 1: 4 servers, with a consensus on 10 paths
+        Servers: web1, web2, web3, web4
+        Nearest: group 2, 7 paths apart
+
+      Group 2: 3 servers, with a consensus on 9 paths
+        Servers: web5, web6, web7
+        Nearest: group 1, 7 paths apart
+
+        Offshoot of group 1, which may be an unfinished rollout
+          a: changed
+          b: changed
+          c: missing
+          d: missing
+          e: missing
+          x: extra
+          y: extra
+
+        Lone deviations
+          web7
+            j: contents differ (consensus: 2 of 3)
+              @@ -1 +1 @@
+              -usual
+              +by hand
+
+      """
+    expect run_command("--diff {six_webs} web7") == CommandResult { exit_code: 1, stdout: expected }
+  })
+}
+
+test "an offshoot names the closest of the groups before it" with scenarios {
+  with_files("{six_webs} web7 web8 web9", a_to_l, () => {
+    put("web5 web6 web7 web8 web9", "a b c", "new\n")
+    put("web8 web9", "d e", "newer\n")
+    expected = """
+      Surveyed 9 servers and found 3 groups.
+        2 offshoot groups
+
+      Group 1: 4 servers, with a consensus on 12 paths
+        Servers: web1, web2, web3, web4
+        Nearest: group 2, 3 paths apart
+
+      Group 2: 3 servers, with a consensus on 12 paths
+        Servers: web5, web6, web7
+        Nearest: group 3, 2 paths apart
+
+        Offshoot of group 1, which may be an unfinished rollout
+          a: changed
+          b: changed
+          c: changed
+
+      Group 3: 2 servers, with a consensus on 12 paths
+        Servers: web8, web9
+        Nearest: group 2, 2 paths apart
+
+        Offshoot of group 2, which may be an unfinished rollout
+          d: changed
+          e: changed
+
+      """
+    expect run_command("--tolerance 1 {six_webs} web7 web8 web9")
+      == CommandResult { exit_code: 1, stdout: expected }
   })
 }
