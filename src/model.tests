@@ -13,6 +13,7 @@ pub type Machines = List<Machine> where it.size <= 12
 
 // The path of each cell. `folder` is the state of d.
 const cell_paths: List<Text> = ["0", "1", "2", `{name}.key`, "d/4", `d/{name}`]
+const common_paths: List<Text> = ["a", "b", "c", "e"]
 
 // Independent cells seldom make a rollout, so this changes several paths on several servers.
 pub data Push { paths: List<Slot>, servers: List<Number>, cell: Cell }
@@ -28,6 +29,22 @@ pub fn machines_after(pushes: [Push]) -> Machines {
   }
 
   machines
+}
+
+// Nor do they often make several groups, so this is a few servers that are all alike.
+pub data Batch { size: BatchSize, has: [Bool; 6], edits: List<(Slot, Cell)>, folder: Folder }
+type BatchSize = Int where 1 <= it <= 3
+
+pub fn machines_in(batches: [Batch; 4]) -> Machines {
+  batches.flat_map(batch => {
+    var cells = [Cell.missing; 6]
+    for slot, is_there in batch.has {
+      if is_there { cells[slot] = :first }
+    }
+
+    for (slot, cell) in batch.edits { cells[slot] = cell }
+    List.filled(batch.size, Machine { cells, folder: batch.folder })
+  })
 }
 
 fn file_entry(cell: Cell, name: Str) -> Entry? {
@@ -46,7 +63,7 @@ fn file_entry(cell: Cell, name: Str) -> Entry? {
 // The entries of one machine, other than those that are hidden or gone with their folder.
 fn entries_of(machine: Machine, name: Str) -> Map<Text, Entry> {
   var entries = Map<Text, Entry>()
-  for path in ["a", "b", "c", "e"] { entries[path] = :checked(text_file("usual")) }
+  for path in common_paths { entries[path] = :checked(text_file("usual")) }
   match machine.folder {
     :open => entries["d"] = :checked(Version { value: :folder(0o755) })
     :private => entries["d"] = :checked(Version { value: :folder(0o700) })
@@ -81,6 +98,10 @@ fn vote_of(machine: Machine, path: Str) -> Value? {
   if entry is :checked(version) { version.value } else { none }
 }
 
+fn votes_of(group: [Text], machines: Machines, path: Str) -> List<Value?> {
+  group.map(name => vote_of(machines[name[1..].to_int() else panic("no number")], path))
+}
+
 // The `servers` have `found`, where `support` of the `checked` have `usual`.
 pub data Oddity {
   path: Text,
@@ -96,7 +117,7 @@ pub data Outcome { oddities: List<Oddity> = [], disputed: List<Text> = [] }
 pub fn outcome_for(group: [Text], machines: Machines) -> Outcome {
   var outcome = Outcome {}
   for path in cell_paths + ["d"] {
-    votes = group.map(name => vote_of(machines[name[1..].to_int() else panic("no number")], path))
+    votes = votes_of(group, machines, path)
     cast = votes.filter_map(vote => vote)
     usual = cast.first_where(
       value => cast.count(v => v == value) > cast.count(v => v != value)
@@ -131,4 +152,52 @@ pub fn outcome_for(group: [Text], machines: Machines) -> Outcome {
   }
 
   outcome
+}
+
+// What a group has at a path, when it's compared with another.
+type Holding = nothing | one_of_a_kind | shared(Value)
+
+fn holding_of(group: [Text], machines: Machines, path: Str) -> Holding? {
+  everyone = machines.filter_map(machine => vote_of(machine, path))
+  if everyone.count(value => value != :absent) < 2 { return none }
+  cast: List<Holding> = votes_of(group, machines, path).filter_map(vote => vote).map(value => {
+    if value == :absent { return Holding.nothing }
+    if everyone.count(other => other == value) == 1 { :one_of_a_kind } else { :shared(value) }
+  })
+
+  cast.first_where(held => cast.count(h => h == held) > cast.count(h => h != held))
+}
+
+// A line for each path at which the later group differs, if it's an offshoot of the earlier.
+fn departures(earlier: [Text], later: [Text], machines: Machines) -> List<Text>? {
+  var lines = List<Text>(), agreed = 0, earlier_has = 0
+  for path in (common_paths + cell_paths + ["d"]).sorted_by(path => path.replace(`{name}`, name_mask)) {
+    before = holding_of(earlier, machines, path) else continue
+    after = holding_of(later, machines, path) else continue
+    if before != :nothing { earlier_has += 1 }
+    match (before, after) {
+      (:nothing, :nothing) => {}
+      (:nothing, _) => lines.push("{path}: extra")
+      (_, :nothing) => lines.push("{path}: missing")
+      else => if before == after { agreed += 1 } else { lines.push("{path}: changed") }
+    }
+  }
+
+  extra = lines.count(line => line.ends_with("extra"))
+  missing = lines.count(line => line.ends_with("missing"))
+  changed = lines.count(line => line.ends_with("changed"))
+  if agreed * 2 < earlier_has or extra > changed and missing > changed { return none }
+  lines
+}
+
+// The block that the report should have for one of these groups, which is empty for most.
+pub fn offshoot_block(own: Size, groups: [List<Text>], machines: Machines) -> List<Text> {
+  var block = List<Text>()
+  for at, earlier in groups[..own] {
+    var lines = departures(earlier, groups[own], machines) else continue
+    lines.insert(0, "Offshoot of group {at + 1}, which may be an unfinished rollout")
+    if block.is_empty() or lines.size < block.size { block = lines }
+  }
+
+  block
 }

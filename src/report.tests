@@ -1,5 +1,5 @@
 // Reads reports back as a person would, and compares what they say with the model.
-import ./model { Cell, Machines, Oddity, Push }
+import ./model { Batch, Cell, Machines, Oddity, Push }
 import ./samples
 
 // A line such as "a: missing (consensus: …)", and the servers that it's said of.
@@ -8,6 +8,7 @@ data Change { line: Text, servers: List<Text> }
 // What one group's part of a report says.
 data Reading {
   names: List<Text> = [],
+  offshoot: List<Text> = [],
   lone: List<Change> = [],
   shared: List<Change> = [],
   disputed: List<Text> = [],
@@ -57,6 +58,11 @@ fn read_group(lines: [Text]) -> Reading {
   for section in blocks(lines, 1) {
     title = section[0].trim()
     if title.strip_prefix("Servers:") is some(names) { reading.names = names_in(names) }
+    if title.starts_with("Offshoot") {
+      reading.offshoot += section.map(line => "{line.trim()}")
+      continue
+    }
+
     var changes = List<Change>()
     for block in blocks(section[1..], 2) {
       if title.starts_with("Disputed") {
@@ -90,15 +96,19 @@ fn check_report(machines: Machines, tolerance: Size) {
   counts = [
     (readings.sum(reading => reading.lone.size), "lone deviation"),
     (report.count("  Possible unfinished rollout:"), "possible unfinished rollout"),
+    (readings.count(reading => not reading.offshoot.is_empty()), "offshoot group"),
     (surveyed.groups.sum(group => group.findings.shared.size), "shared deviation"),
     (readings.sum(reading => reading.disputed.size), "disputed path"),
   ]
 
   for (count, noun) in counts {
     expect parts[0].has("  {count.with_noun(noun, "{noun}s")}") == (count > 0)
+    if count > 0 { expect not report.contains("no deviations") }
   }
 
-  for reading in readings {
+  for at, reading in readings {
+    expect reading.offshoot
+      == model.offshoot_block(at, readings.map(group => group.names), machines)
     expected = model.outcome_for(reading.names, machines)
     lone = expected.oddities.filter(odd => odd.servers.size == 1)
     shared = expected.oddities.filter(odd => odd.servers.size > 1)
@@ -114,6 +124,12 @@ test "a report blames each outvoted server once, and no other" (machines: Machin
 
 test "so does a report of changes that were pushed together" (pushes: List<Push>, tolerance: u8) {
   check_report(model.machines_after(pushes), Int(tolerance))
+}
+
+test "a group that strays from an earlier one is its offshoot, and no other is" (
+  batches: [Batch; 4],
+) {
+  check_report(model.machines_in(batches), each(0, 2))
 }
 
 // The first three pushes make one chain, which can draw in a version of path 3 at either end.
