@@ -1,12 +1,6 @@
 # Notes
 
 ## Open questions
-- Where does an unfinished rollout end, and a separate group begin? Both are servers that share
-  differences from the rest, and the spec draws no line. Here the line is `--tolerance`, so a larger
-  rollout is shown as a nearby group and not as a finding, and a smaller role as a rollout. If 2 of
-  20 servers share changes to 4 of 12 files, the report says "no deviations" and exits with 0. Two
-  servers with unrelated edits to those files also become a group, and only dispute each other.
-  Should a tiny group beside a large one be a finding?
 - Should a rollout be recognized if it has reached exactly half of a group, or gives each server a
   file of its own, such as a key? Here the first shows as disputed paths, and the keys as lone
   deviations unless `--varies` names them.
@@ -28,10 +22,13 @@
    missing or deviant.
 3. A server is reported at a path exactly when its copy was checked and differs from its group's
    consensus. Each such deviation is reported once, as lone or as shared with others.
-4. The order in which servers are surveyed never changes the groups or the findings.
+4. The order in which servers are surveyed never changes the groups, the findings or the report.
 5. Masking hides only a server's own name and facts, and invents no difference: copies that are
    identical, or were made from one template, agree, unless a commoner template fits some of them.
 6. A survey changes nothing, and follows no link inside a server's folder.
+7. A survey with an offshoot never says "no deviations" or exits with 0.
+8. A path that couldn't be read, or that differs only by servers' own names and facts, is never what
+   makes a group an offshoot.
 
 ## Other rules
 - Owners, times, extended attributes, hard links and the mode of a server's own folder aren't
@@ -62,3 +59,4 @@
   Remaining ties are broken by the servers' names.
 - Two changes travel together if at least two servers have both, and those are a strict majority of
   the servers that have either and were checked for both. A rollout is a chain of such pairs.
+- An offshoot has to be seen to agree with its earlier group on at least one path.

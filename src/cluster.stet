@@ -16,9 +16,9 @@ pub table default_tolerance(paths_per_server: Size) -> Size {
 }
 
 // What a server or a cluster has at one path, as far as grouping cares.
-type Mark = Choice
+pub type Mark = Choice
 
-const absent_mark: Mark = 0
+pub const absent_mark: Mark = 0
 
 // Every value that no other server has gets this mark, or host keys would keep all servers apart.
 const unique_mark: Mark = 1
@@ -177,4 +177,10 @@ fn nearest_to(own: Size, groups: [Cluster]) -> Neighbor? {
   }
 
   neighbors.min_by(neighbor => neighbor.differing)
+}
+
+// Returns the mark that each group is compared by at one path, or none if no groups are.
+pub fn group_marks(row: Row, groups: [Grouping]) -> List<Mark?>? {
+  marks = try marks_of(row)
+  groups.map(group => norm_of(group.members.map(member => marks[member]))?.mark)
 }

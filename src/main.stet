@@ -83,7 +83,8 @@ fn sources_of(operands: [cli.File], known: Facts) -> List<Source> {
 spec fn has_something_to_show(surveyed: Survey) -> Bool {
   surveyed.loners.size > 0 or any group in surveyed.groups {
     found = group.findings
-    found.lone.size + found.rollouts.size + found.shared.size + found.disputes.size > 0
+    group.offshoot is not none
+      or found.lone.size + found.rollouts.size + found.shared.size + found.disputes.size > 0
   }
 }
 

@@ -55,6 +55,7 @@ test "every kind of finding, in either order" with scenarios {
       Surveyed 10 servers and found 2 groups.
         1 lone deviation
         1 possible unfinished rollout
+        1 offshoot group
         1 shared deviation
         1 disputed path
         1 ungrouped server
@@ -82,6 +83,12 @@ test "every kind of finding, in either order" with scenarios {
       Group 2: 2 servers, with a consensus on 11 paths
         Servers: d1, d2
         Nearest: group 1, 4 paths apart
+
+        Offshoot of group 1, which may be an unfinished rollout
+          pg: extra
+          pg/hba: extra
+          pg/ident: extra
+          pg/role: extra
 
         Disputed paths, with no consensus
           pg/role
@@ -190,6 +197,7 @@ test "the summary adds up all groups, and every loner and gap is listed" with sc
     summary = """
       Surveyed 8 servers and found 2 groups.
         3 lone deviations
+        1 offshoot group
         2 ungrouped servers
         3 unreadable paths
 

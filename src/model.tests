@@ -171,7 +171,9 @@ fn holding_of(group: [Text], machines: Machines, path: Str) -> Holding? {
 // A line for each path at which the later group differs, if it's an offshoot of the earlier.
 fn departures(earlier: [Text], later: [Text], machines: Machines) -> List<Text>? {
   var lines = List<Text>(), agreed = 0, earlier_has = 0
-  for path in (common_paths + cell_paths + ["d"]).sorted_by(path => path.replace(`{name}`, name_mask)) {
+  for path in (common_paths + cell_paths + ["d"]).sorted_by(
+    path => path.replace(`{name}`, name_mask)
+  ) {
     before = holding_of(earlier, machines, path) else continue
     after = holding_of(later, machines, path) else continue
     if before != :nothing { earlier_has += 1 }

@@ -5,6 +5,7 @@ import unicode/wrapping
 import ./cluster { Neighbor }
 import ./findings { Camp, Consensus, Deviation, Dispute }
 import ./masking
+import ./offshoots { Offshoot }
 import ./rollouts
 import ./survey { Gap, Group, Loner, Survey }
 import ./vote
@@ -57,6 +58,7 @@ fn Report.add_summary(edit self, surveyed: Survey) {
   )
   @add_count(groups.sum(group => group.findings.lone.size), "lone deviation")
   @add_count(groups.sum(group => group.findings.rollouts.size), "possible unfinished rollout")
+  @add_count(groups.count(group => group.offshoot is not none), "offshoot group")
   @add_count(groups.sum(group => group.findings.shared.size), "shared deviation")
   @add_count(groups.sum(group => group.findings.disputes.size), "disputed path")
   @add_count(surveyed.loners.size, "ungrouped server")
@@ -75,6 +77,7 @@ fn Report.add_group(edit self, number: Int, group: Group) {
   @wrapped(1, "Servers: {group.names.map(name => printable(name)).join(", ")}")
   if group.nearest is some(neighbor) { @line(1, "Nearest: {describe_neighbor(neighbor)}") }
 
+  if group.offshoot is some(offshoot) { @add_offshoot(offshoot) }
   @add_lone(group)
   for changes in found.rollouts { @add_rollout(group, changes) }
 
@@ -88,6 +91,13 @@ fn Report.add_group(edit self, number: Int, group: Group) {
   for dispute in found.disputes { @add_dispute(group, dispute) }
 
   if @detail.consensus { @add_consensus(found.consensus) }
+}
+
+fn Report.add_offshoot(edit self, offshoot: Offshoot) {
+  @heading(1, "Offshoot of group {offshoot.parent + 1}, which may be an unfinished rollout")
+  for difference in offshoot.differences {
+    @line(2, "{printable(difference.path)}: {difference.relation.name}")
+  }
 }
 
 fn Report.add_consensus(edit self, consensus: [Consensus]) {

@@ -3,6 +3,7 @@ import system { FsError }
 import ./cluster { Neighbor }
 import ./findings { Findings }
 import ./identity { Identity }
+import ./offshoots { Offshoot }
 import ./rows
 import ./server { Server, TreePath }
 
@@ -11,6 +12,7 @@ pub data Group {
   names: List<Text>,
   identities: List<Identity>,
   nearest: Neighbor?,
+  offshoot: Offshoot?,
   findings: Findings,
 }
 
@@ -23,7 +25,8 @@ pub data Gap { server: Text, path: TreePath, reason: FsError }
 pub data Survey { groups: List<Group> = [], loners: List<Loner> = [], gaps: List<Gap> = [] }
 
 pub fn Survey.has_findings(self) -> Bool {
-  not @loners.is_empty() or @groups.any(group => not group.findings.is_unanimous())
+  not @loners.is_empty()
+    or @groups.any(group => group.offshoot is not none or not group.findings.is_unanimous())
 }
 
 // The servers must have different names. Sorting by them is what keeps the order of the survey from
@@ -76,7 +79,9 @@ fn analyze(servers: [Frozen<Server>], tolerance: Size?) -> Survey {
 
   limit = tolerance else cluster.default_tolerance(median_path_count(servers))
   var survey = Survey { gaps: servers.flat_map(member => gaps_of(member.value)) }
-  groupings = cluster.find_groups(rows.line_up(servers), servers.size, limit)
+  table = rows.line_up(servers)
+  groupings = cluster.find_groups(table, servers.size, limit)
+  offshoot_by_group = offshoots.among(groupings, table)
 
   // Each server is counted once among the groupings, so one of them has it.
   prove every at in 0..servers.size {
@@ -106,6 +111,7 @@ fn analyze(servers: [Frozen<Server>], tolerance: Size?) -> Survey {
         names: members.map(member => member.name),
         identities: members.map(member => member.identity),
         nearest: grouping.nearest,
+        offshoot: offshoot_by_group[done],
         findings: findings_among(members),
       })
     }
