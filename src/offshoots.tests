@@ -80,3 +80,10 @@ test "a group is no offshoot of one whose paths it couldn't be checked for" {
   (web, db) = ("etc/a=0 etc/b=0", "etc? x=0 y=0")
   expect offshoots_in([web, web, db, db]) == []
 }
+
+test "a role stays a role if its own files can't be read" {
+  (web, db) = ("{base} v=0 w1=0 w2=0", "{base} v=1 d1=0 d2=0")
+  (own, unread) = each(("w1=0", "w1?"), ("d1=0", "d1?"))
+  trees = [web, web, db, db].map(tree => each(tree, tree.replace(own, unread)))
+  expect offshoots_in(trees.map(tree => tree[..])) == []
+}
