@@ -87,3 +87,28 @@ test "a role stays a role if its own files can't be read" {
   trees = [web, web, db, db].map(tree => each(tree, tree.replace(own, unread)))
   expect offshoots_in(trees.map(tree => tree[..])) == []
 }
+
+// A path that only one of two pairs of servers has.
+data OwnPath { is_extra: Bool, is_unreadable: [Bool; 2] }
+type OwnPaths = List<OwnPath> where it.size <= 6
+
+fn OwnPath.word(self, path: Str, server: Size) -> Text {
+  if @is_extra != (server >= 2) { return "" }
+  if @is_unreadable[server % 2] { "{path}?" } else { "{path}=0" }
+}
+
+test "whether a group is a role doesn't depend on reading the files that only one has" (
+  paths: OwnPaths,
+) {
+  trees = List.filled_by(4, server => {
+    words = List.filled_by(paths.size, at => paths[at].word("p{at}", server))
+    "{base} v={server / 2} {words.join(" ")}"
+  })
+
+  extra = paths.count(path => path.is_extra)
+  found = offshoots_in(trees.map(tree => tree[..]))
+  expect found.is_empty() == (extra > 1 and paths.size - extra > 1)
+  for at, path in paths {
+    expect found.all(line => line.contains(" p{at}:") == not path.is_unreadable.has(true))
+  }
+}
