@@ -1,6 +1,10 @@
 # Notes
 
 ## Open questions
+- Should an unreadable folder be enough to keep a group from being an offshoot? Nobody can tell what's
+  in it, so here it counts as one path at most. A role whose own files are all in such a folder can
+  still look like an offshoot by its other differences. Otherwise one private folder, such as
+  ssl/private, would hide every large rollout.
 - Should a rollout be recognized if it has reached exactly half of a group, or gives each server a
   file of its own, such as a key? Here the first shows as disputed paths, and the keys as lone
   deviations unless `--varies` names them.
@@ -60,3 +64,5 @@
 - Two changes travel together if at least two servers have both, and those are a strict majority of
   the servers that have either and were checked for both. A rollout is a chain of such pairs.
 - An offshoot has to be seen to agree with its earlier group on at least one path.
+- A path that one group is known to have and the other to lack counts toward a role even if it
+  couldn't be read. It's never listed as a difference, and counts toward nothing else.

@@ -179,8 +179,8 @@ fn nearest_to(own: Size, groups: [Cluster]) -> Neighbor? {
   neighbors.min_by(neighbor => neighbor.differing)
 }
 
-// Returns the mark that each group is compared by at one path, or none if no groups are.
-pub fn group_marks(row: Row, groups: [Grouping]) -> List<Mark?>? {
-  marks = try marks_of(row)
+// Returns the mark that each group is compared by at one path, which is none if it isn't compared.
+pub fn group_marks(row: Row, groups: [Grouping]) -> List<Mark?> {
+  marks = marks_of(row) else return List.filled(groups.size, none)
   groups.map(group => norm_of(group.members.map(member => marks[member]))?.mark)
 }

@@ -98,8 +98,10 @@ fn vote_of(machine: Machine, path: Str) -> Value? {
   if entry is :checked(version) { version.value } else { none }
 }
 
+fn number_of(name: Str) -> Int { name[1..].to_int() else panic("no number") }
+
 fn votes_of(group: [Text], machines: Machines, path: Str) -> List<Value?> {
-  group.map(name => vote_of(machines[name[1..].to_int() else panic("no number")], path))
+  group.map(name => vote_of(machines[number_of(name)], path))
 }
 
 // The `servers` have `found`, where `support` of the `checked` have `usual`.
@@ -168,6 +170,19 @@ fn holding_of(group: [Text], machines: Machines, path: Str) -> Holding? {
   cast.first_where(held => cast.count(h => h == held) > cast.count(h => h != held))
 }
 
+// The paths that `owners` are known to have and `others` to lack, but that couldn't be compared.
+fn unread_own_paths(owners: [Text], others: [Text], machines: Machines) -> Size {
+  (cell_paths + ["d"]).count(path => {
+    ours = votes_of(owners, machines, path)
+    theirs = votes_of(others, machines, path).filter_map(vote => vote)
+    having = owners.count(name => entries_of(machines[number_of(name)], name).has(path))
+    holding_of(owners, machines, path) is none
+      and ours.any(vote => vote is none)
+      and having > ours.count(vote => vote == :absent)
+      and theirs.count(vote => vote == :absent) * 2 > theirs.size
+  })
+}
+
 // A line for each path at which the later group differs, if it's an offshoot of the earlier.
 fn departures(earlier: [Text], later: [Text], machines: Machines) -> List<Text>? {
   var lines = List<Text>(), agreed = 0, earlier_has = 0
@@ -185,8 +200,9 @@ fn departures(earlier: [Text], later: [Text], machines: Machines) -> List<Text>?
     }
   }
 
-  extra = lines.count(line => line.ends_with("extra"))
-  missing = lines.count(line => line.ends_with("missing"))
+  extra = lines.count(line => line.ends_with("extra")) + unread_own_paths(later, earlier, machines)
+  missing =
+    lines.count(line => line.ends_with("missing")) + unread_own_paths(earlier, later, machines)
   changed = lines.count(line => line.ends_with("changed"))
   if agreed * 2 < earlier_has or extra > changed and missing > changed { return none }
   lines

@@ -2,28 +2,48 @@
 // A group is known here by its position in the report.
 import ./cluster { Grouping, Mark, absent_mark }
 import ./rows { Row }
-import ./server { TreePath }
+import ./server { Server, TreePath }
+
+// What a group has at a path. It's `unread` if the path is known to be there, but too few copies
+// could be read to compare it.
+type Holding = absent | marked(Mark) | unread | unknown
 
 // A path is extra if only the later group has it, and missing if only the earlier one does.
-pub type Relation = alike | extra | missing | changed
+pub table Relation | is_difference: Bool {
+  alike            | false
+  extra            | true
+  missing          | true
+  changed          | true
+  unread_extra     | false
+  unread_missing   | false
+  uncompared       | false
+}
 
 pub data Difference { path: TreePath, relation: Relation }
 
 // `parent` is the earlier group.
 pub data Offshoot { parent: Size, differences: List<Difference> }
 
-// Returns none if the path isn't compared.
-fn relation_of(earlier: Mark?, later: Mark?) -> Relation? {
-  match ((try earlier) == absent_mark, (try later) == absent_mark) {
-    (true, true) => none
-    (true, false) => :extra
-    (false, true) => :missing
-    (false, false) => if earlier == later { :alike } else { :changed }
+fn relation_of(earlier: Holding, later: Holding) -> Relation {
+  match (earlier, later) {
+    (:marked(before), :marked(after)) => if before == after { :alike } else { :changed }
+    (:absent, :marked(_)) => :extra
+    (:marked(_), :absent) => :missing
+    (:absent, :unread) => :unread_extra
+    (:unread, :absent) => :unread_missing
+    else => :uncompared
   }
 }
 
 // How many paths have each relation.
-data Tally { alike: Size = 0, extra: Size = 0, missing: Size = 0, changed: Size = 0 }
+data Tally {
+  alike: Size = 0,
+  extra: Size = 0,
+  missing: Size = 0,
+  changed: Size = 0,
+  unread_extra: Size = 0,
+  unread_missing: Size = 0,
+}
 
 fn Tally.add(edit self, relation: Relation) {
   match relation {
@@ -31,56 +51,80 @@ fn Tally.add(edit self, relation: Relation) {
     :extra => @extra += 1
     :missing => @missing += 1
     :changed => @changed += 1
+    :unread_extra => @unread_extra += 1
+    :unread_missing => @unread_missing += 1
+    :uncompared => {}
   }
 }
 
 fn Tally.apart(self) -> Int { @extra + @missing + @changed }
 
+// Being unreadable mustn't make a group an offshoot. So half of nothing won't do, and a role's own
+// paths count even if they couldn't be read.
 fn Tally.is_offshoot(self) -> Bool {
-  // Half of nothing won't do, or a group would be an offshoot just for being unreadable.
   is_half_alike = @alike > 0 and @alike >= @missing + @changed
-  is_role = @extra > @changed and @missing > @changed
+  is_role = @extra + @unread_extra > @changed and @missing + @unread_missing > @changed
   is_half_alike and not is_role
 }
 
-// Each group's mark at one path.
-data MarkedPath { path: TreePath, marks: List<Mark?> }
+// Like a Row, with a holding for each group in place of a ballot for each server.
+data GroupRow { path: TreePath, holdings: List<Holding> }
 
-fn MarkedPath.relation(self, earlier: Size, later: Size) -> Relation? {
-  relation_of(@marks[earlier], @marks[later])
+fn GroupRow.relation(self, earlier: Size, later: Size) -> Relation {
+  relation_of(@holdings[earlier], @holdings[later])
 }
 
 // Returns what each group is an offshoot of. Those of a single server have to come last.
-pub fn among(groups: [Grouping], table: [Row]) -> List<Offshoot?> {
-  paths = table.filter_map(row => {
-    MarkedPath { path: row.path, marks: try cluster.group_marks(row, groups) }
-  })
-
+pub fn among(groups: [Grouping], table: [Row], servers: [Frozen<Server>]) -> List<Offshoot?> {
+  group_rows = table.filter_map(row => group_row_of(row, groups, servers))
   List.filled_by(groups.size, own => {
-    if groups[own].members.size > 1 { offshoot_of(own, paths) } else { none }
+    if groups[own].members.size > 1 { offshoot_of(own, group_rows) } else { none }
   })
 }
 
-fn offshoot_of(own: Size, paths: [MarkedPath]) -> Offshoot? {
-  (parent, _) = try List
-    .filled_by(own, earlier => (earlier, tally_of(earlier, own, paths)))
-    .filter(((_, tally)) => tally.is_offshoot())
-    .min_by(((_, tally)) => tally.apart())
-  Offshoot { parent, differences: differences_of(parent, own, paths) }
+// Returns none for a path that no group has.
+fn group_row_of(row: Row, groups: [Grouping], servers: [Frozen<Server>]) -> GroupRow? {
+  marks = cluster.group_marks(row, groups)
+  holdings: List<Holding> = List.filled_by(groups.size, group => {
+    mark = marks[group] else return presence_among(groups[group].members, row, servers)
+    if mark == absent_mark { :absent } else { :marked(mark) }
+  })
+
+  if holdings.all(holding => holding is :absent | :unknown) { return none }
+  GroupRow { path: row.path, holdings }
 }
 
-fn tally_of(earlier: Size, later: Size, paths: [MarkedPath]) -> Tally {
-  var tally = Tally {}
-  for marked in paths {
-    if marked.relation(earlier, later) is some(relation) { tally.add(relation) }
+// A copy that couldn't be read is still known to be there, unless a folder above it hid it.
+fn presence_among(members: [Size], row: Row, servers: [Frozen<Server>]) -> Holding {
+  var having = 0, lacking = 0
+  for at in members {
+    match row.ballots[at] {
+      some(choice) => if row.versions[choice].value == :absent { lacking += 1 } else { having += 1 }
+      none => if servers[at].entries.has(servers[at].identity.unmask(row.path)) { having += 1 }
+    }
   }
 
+  if lacking > having { return :absent }
+  if having > lacking and members.any(at => row.ballots[at] is none) { :unread } else { :unknown }
+}
+
+fn offshoot_of(own: Size, table: [GroupRow]) -> Offshoot? {
+  (parent, _) = try List
+    .filled_by(own, earlier => (earlier, tally_of(earlier, own, table)))
+    .filter(((_, tally)) => tally.is_offshoot())
+    .min_by(((_, tally)) => tally.apart())
+  Offshoot { parent, differences: differences_of(parent, own, table) }
+}
+
+fn tally_of(earlier: Size, later: Size, table: [GroupRow]) -> Tally {
+  var tally = Tally {}
+  for row in table { tally.add(row.relation(earlier, later)) }
   tally
 }
 
-fn differences_of(earlier: Size, later: Size, paths: [MarkedPath]) -> List<Difference> {
-  paths.filter_map(marked => {
-    relation = try marked.relation(earlier, later)
-    if relation == :alike { none } else { Difference { path: marked.path, relation } }
+fn differences_of(earlier: Size, later: Size, table: [GroupRow]) -> List<Difference> {
+  table.filter_map(row => {
+    relation = row.relation(earlier, later)
+    if relation.is_difference { Difference { path: row.path, relation } } else { none }
   })
 }

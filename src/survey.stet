@@ -81,7 +81,7 @@ fn analyze(servers: [Frozen<Server>], tolerance: Size?) -> Survey {
   var survey = Survey { gaps: servers.flat_map(member => gaps_of(member.value)) }
   table = rows.line_up(servers)
   groupings = cluster.find_groups(table, servers.size, limit)
-  offshoot_by_group = offshoots.among(groupings, table)
+  offshoot_by_group = offshoots.among(groupings, table, servers)
 
   // Each server is counted once among the groupings, so one of them has it.
   prove every at in 0..servers.size {
