@@ -1,4 +1,5 @@
-import ./samples { fleet }
+import ./identity { Fact }
+import ./samples { fleet, sample }
 import ./server { Server }
 import ./survey
 import ./wording { printable }
@@ -111,4 +112,29 @@ test "whether a group is a role doesn't depend on reading the files that only on
   for at, path in paths {
     expect found.all(line => line.contains(" p{at}:") == not path.is_unreadable.has(true))
   }
+}
+
+type Site = north | east | west
+
+// Where a role's servers are, and the site that their file ntp names.
+data Placement { site: Site, ntp: Site }
+
+// The first two roles are close, so a change to ntp makes one an offshoot. The third is unrelated.
+fn three_roles(placements: [Placement; 3]) -> List<Frozen<Server>> {
+  trees: List<Text> = ["{base} web=0", "{base} db=0", files("other", 8)]
+  List.filled_by(7, number => {
+    role = min(number / 2, 2)
+    site = Fact { label: "site", value: placements[role].site.name.bytes }
+    sample("s{number}", "{trees[role]} ntp={placements[role].ntp.name}", [site])
+  })
+}
+
+test "a file that names each server's site isn't changed because a third group copies it" {
+  servers = three_roles([
+    Placement { site: :east, ntp: :east },
+    Placement { site: :west, ntp: :west },
+    Placement { site: :north, ntp: :east },
+  ])
+
+  expect offshoots_among(servers) == []
 }
