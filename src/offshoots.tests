@@ -116,16 +116,21 @@ test "whether a group is a role doesn't depend on reading the files that only on
 
 type Site = north | east | west
 
-// Where a role's servers are, and the site that their file ntp names.
+// Where a server is, and the site that it gets its time from.
 data Placement { site: Site, ntp: Site }
+
+// The site that's named goes in place of the * in `tree`.
+fn Placement.server(self, number: Size, tree: Str) -> Frozen<Server> {
+  site = Fact { label: "site", value: @site.name.bytes }
+  sample("s{number}", tree.replace("*", @ntp.name), [site])
+}
 
 // The first two roles are close, so a change to ntp makes one an offshoot. The third is unrelated.
 fn three_roles(placements: [Placement; 3]) -> List<Frozen<Server>> {
   trees: List<Text> = ["{base} web=0", "{base} db=0", files("other", 8)]
   List.filled_by(7, number => {
     role = min(number / 2, 2)
-    site = Fact { label: "site", value: placements[role].site.name.bytes }
-    sample("s{number}", "{trees[role]} ntp={placements[role].ntp.name}", [site])
+    placements[role].server(number, "{trees[role]} ntp=*")
   })
 }
 
@@ -137,4 +142,27 @@ test "a file that names each server's site isn't changed because a third group c
   ])
 
   expect offshoots_among(servers) == []
+}
+
+test "a path is changed only if no template fits both groups" (placements: [Placement; 3]) {
+  [web, db, _] = placements
+  is_one_template = web.ntp == db.ntp or web.ntp == web.site and db.ntp == db.site
+  expect offshoots_among(three_roles(placements)).is_empty() == is_one_template
+}
+
+type Bystanders = List<Placement> where it.size <= 4
+
+test "servers made from one template are never offshoots, whatever others have" (
+  bystanders: Bystanders,
+) {
+  word = each("ntp=*", "ntp->*", "*.conf=0")
+  west = Placement { site: :west, ntp: each(Site.west, :east) }
+  placements = List.filled(2, Placement { site: :east, ntp: :east }) + [west, west] + bystanders
+  servers = List.filled_by(placements.size, number => {
+    rest = if number < 4 { "{base}" } else { files("other", 8) }
+    placements[number].server(number, "{rest} {word}")
+  })
+
+  groups = survey.of(servers, tolerance: 0).groups
+  expect groups.all(group => group.names[0] >= "s4" or group.offshoot is none)
 }
