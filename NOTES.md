@@ -66,3 +66,5 @@
 - An offshoot has to be seen to agree with its earlier group on at least one path.
 - A path that one group is known to have and the other to lack counts toward a role even if it
   couldn't be read. It's never listed as a difference, and counts toward nothing else.
+- A path isn't a difference of an offshoot if the two groups agree on it once they're masked by
+  themselves. `Nearest` goes by the whole fleet's masks, so it can count more paths than are listed.

@@ -1,8 +1,10 @@
 // Finds the groups that look like an unfinished rollout on an earlier group, and not like a role.
 // A group is known here by its position in the report.
+import parallel
 import ./cluster { Grouping, Mark, absent_mark }
 import ./rows { Row }
 import ./server { Server, TreePath }
+import ./vote
 
 // What a group has at a path. It's `unread` if the path is known to be there, but too few copies
 // could be read to compare it.
@@ -64,7 +66,7 @@ fn Tally.apart(self) -> Int { @extra + @missing + @changed }
 fn Tally.is_offshoot(self) -> Bool {
   is_half_alike = @alike > 0 and @alike >= @missing + @changed
   is_role = @extra + @unread_extra > @changed and @missing + @unread_missing > @changed
-  is_half_alike and not is_role
+  @apart() > 0 and is_half_alike and not is_role
 }
 
 // Like a Row, with a holding for each group in place of a ballot for each server.
@@ -77,8 +79,9 @@ fn GroupRow.relation(self, earlier: Size, later: Size) -> Relation {
 // Returns what each group is an offshoot of. Those of a single server have to come last.
 pub fn among(groups: [Grouping], table: [Row], servers: [Frozen<Server>]) -> List<Offshoot?> {
   group_rows = table.filter_map(row => group_row_of(row, groups, servers))
+  members = groups.map(group => group.members.map(at => servers[at]))
   List.filled_by(groups.size, own => {
-    if groups[own].members.size > 1 { offshoot_of(own, group_rows) } else { none }
+    if groups[own].members.size > 1 { offshoot_of(own, group_rows, members) } else { none }
   })
 }
 
@@ -108,12 +111,30 @@ fn presence_among(members: [Size], row: Row, servers: [Frozen<Server>]) -> Holdi
   if having > lacking and members.any(at => row.ballots[at] is none) { :unread } else { :unknown }
 }
 
-fn offshoot_of(own: Size, table: [GroupRow]) -> Offshoot? {
-  (parent, _) = try List
+fn offshoot_of(own: Size, table: [GroupRow], members: [List<Frozen<Server>>]) -> Offshoot? {
+  candidates = List
     .filled_by(own, earlier => (earlier, tally_of(earlier, own, table)))
     .filter(((_, tally)) => tally.is_offshoot())
-    .min_by(((_, tally)) => tally.apart())
-  Offshoot { parent, differences: differences_of(parent, own, table) }
+    .sorted_by(((_, tally)) => tally.apart())
+
+  // Confirming is slow, so it stops at the closest candidate that passes.
+  for (parent, _) in candidates {
+    relations = parallel.map(table, row => {
+      confirmed(row.relation(parent, own), row.path, members[parent], members[own])
+    })
+
+    var tally = Tally {}, differences = List<Difference>()
+    for at, relation in relations {
+      tally.add(relation)
+      if relation.is_difference {
+        differences.push(Difference { path: table[at].path, relation })
+      }
+    }
+
+    if tally.is_offshoot() { return Offshoot { parent, differences } }
+  }
+
+  none
 }
 
 fn tally_of(earlier: Size, later: Size, table: [GroupRow]) -> Tally {
@@ -122,9 +143,34 @@ fn tally_of(earlier: Size, later: Size, table: [GroupRow]) -> Tally {
   tally
 }
 
-fn differences_of(earlier: Size, later: Size, table: [GroupRow]) -> List<Difference> {
-  table.filter_map(row => {
-    relation = row.relation(earlier, later)
-    if relation.is_difference { Difference { path: row.path, relation } } else { none }
+// The whole fleet chose the masks. If a third group has "site east" word for word, then the east's
+// copies can go unmasked, and seem to differ from "site west". So the two are masked by themselves.
+fn confirmed(
+  relation: Relation,
+  path: TreePath,
+  earlier: [Frozen<Server>],
+  later: [Frozen<Server>],
+) -> Relation {
+  spellings: List<TreePath> = match relation {
+    :changed => [path]
+    :missing => spellings_of(path, earlier)
+    :extra => spellings_of(path, later)
+    else => return relation
+  }
+
+  if spellings.any(spelling => agree_at(spelling, earlier, later)) { :alike } else { relation }
+}
+
+// The path as it is, with no mask and with every mask, where that names the owners' same files.
+fn spellings_of(path: TreePath, owners: [Frozen<Server>]) -> List<TreePath> {
+  written = owners[0].identity.unmask(path)
+  Set.of([path, written, owners[0].identity.mask(written)]).keys().filter(spelling => {
+    owners.all(owner => owner.identity.unmask(spelling) == owner.identity.unmask(path))
   })
+}
+
+fn agree_at(path: TreePath, earlier: [Frozen<Server>], later: [Frozen<Server>]) -> Bool {
+  ballots = rows.look_up(path, earlier + later).ballots
+  usual = vote.consensus(ballots[..earlier.size]) else return false
+  vote.consensus(ballots[earlier.size..]) == usual
 }

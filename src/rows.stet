@@ -177,6 +177,13 @@ fn row_at(path: [u8], servers: [Frozen<Server>], renamed: [Masks]) -> Row {
   row
 }
 
+// The row for a path that's already masked. Each server votes for what it has there.
+pub fn look_up(path: [u8], servers: [Frozen<Server>]) -> Row {
+  var copies = servers.map(member => member.entry_at(member.identity.unmask(path)).version())
+  masking.mask_copies(edit copies, servers)
+  row_of(path, copies)
+}
+
 spec fn is_absent(held: Version?) -> Bool { held is some(version) and version.value is :absent }
 
 // The row that one of a server's paths belongs to.
