@@ -487,3 +487,31 @@ test "an offshoot names the closest of the groups before it" with scenarios {
       == CommandResult { exit_code: 1, stdout: expected }
   })
 }
+
+test "unrelated edits to the same files are lone deviations" with scenarios {
+  with_files(six_webs, a_to_l, () => {
+    put("web4", "a b c d", "one way\n")
+    put("web5", "a b c d", "another way\n")
+    expected = """
+      Surveyed 6 servers and found 1 group.
+        8 lone deviations
+
+      Group 1: 6 servers, with a consensus on 12 paths
+        Servers: web1, web2, web3, web4, web5, web6
+
+        Lone deviations
+          web4
+            a: contents differ (consensus: 4 of 6)
+            b: contents differ (consensus: 4 of 6)
+            c: contents differ (consensus: 4 of 6)
+            d: contents differ (consensus: 4 of 6)
+          web5
+            a: contents differ (consensus: 4 of 6)
+            b: contents differ (consensus: 4 of 6)
+            c: contents differ (consensus: 4 of 6)
+            d: contents differ (consensus: 4 of 6)
+
+      """
+    expect run_command(six_webs) == CommandResult { exit_code: 1, stdout: expected }
+  })
+}
