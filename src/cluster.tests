@@ -80,3 +80,21 @@ test "what only one server is seen to have never splits a group" (
 
   expect groups_of(trees.map(tree => tree[..]), tolerance: 1) == "[0, 1, 2, 3, 4, 5]"
 }
+
+test "a key for each of one role's servers counts toward the tolerance" {
+  trees: List<Str> = [base, base, base, "{base} k1=1 k2=1 k3=1", "{base} k1=2 k2=2 k3=2"]
+  expect groups_of(trees, tolerance: 2) == "[0, 1, 2] [3, 4]"
+  expect groups_of(trees, tolerance: 3) == "[0, 1, 2, 3, 4]"
+}
+
+// For each path, which servers have edited it.
+type Edits = List<[Bool; 6]> where it.size <= 8
+
+test "edits that no two servers share never split a group" (edits: Edits) {
+  trees = List.filled_by(6, server => {
+    words = List.filled_by(edits.size, at => "p{at}={if edits[at][server] { server } else { 9 }}")
+    "{base} {words.join(" ")}"
+  })
+
+  expect groups_of(trees.map(tree => tree[..]), tolerance: 0) == "[0, 1, 2, 3, 4, 5]"
+}
