@@ -170,16 +170,20 @@ fn holding_of(group: [Text], machines: Machines, path: Str) -> Holding? {
   cast.first_where(held => cast.count(h => h == held) > cast.count(h => h != held))
 }
 
+fn is_lacked(votes: [Value?]) -> Bool {
+  votes.count(vote => vote == :absent) * 2 > votes.count(vote => vote is not none)
+}
+
 // The paths that `owners` are known to have and `others` to lack, but that couldn't be compared.
 fn unread_own_paths(owners: [Text], others: [Text], machines: Machines) -> Size {
   (cell_paths + ["d"]).count(path => {
     ours = votes_of(owners, machines, path)
-    theirs = votes_of(others, machines, path).filter_map(vote => vote)
     having = owners.count(name => entries_of(machines[number_of(name)], name).has(path))
     holding_of(owners, machines, path) is none
       and ours.any(vote => vote is none)
       and having > ours.count(vote => vote == :absent)
-      and theirs.count(vote => vote == :absent) * 2 > theirs.size
+      and not is_lacked(ours)
+      and is_lacked(votes_of(others, machines, path))
   })
 }
 

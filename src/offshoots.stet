@@ -99,16 +99,16 @@ fn group_row_of(row: Row, groups: [Grouping], servers: [Frozen<Server>]) -> Grou
 
 // A copy that couldn't be read is still known to be there, unless a folder above it hid it.
 fn presence_among(members: [Size], row: Row, servers: [Frozen<Server>]) -> Holding {
-  var having = 0, lacking = 0
-  for at in members {
-    match row.ballots[at] {
-      some(choice) => if row.versions[choice].value == :absent { lacking += 1 } else { having += 1 }
-      none => if servers[at].entries.has(servers[at].identity.unmask(row.path)) { having += 1 }
-    }
-  }
+  cast = members.filter_map(at => row.ballots[at])
+  lacking = cast.count(choice => row.versions[choice].value == :absent)
+  if vote.is_majority(lacking, cast.size) { return :absent }
 
-  if lacking > having { return :absent }
-  if having > lacking and members.any(at => row.ballots[at] is none) { :unread } else { :unknown }
+  unread = members.count(at => {
+    row.ballots[at] is none and servers[at].entries.has(servers[at].identity.unmask(row.path))
+  })
+
+  having = cast.size - lacking + unread
+  if cast.size < members.size and having > lacking { :unread } else { :unknown }
 }
 
 fn offshoot_of(own: Size, table: [GroupRow], members: [List<Frozen<Server>>]) -> Offshoot? {

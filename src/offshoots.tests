@@ -89,6 +89,11 @@ test "a role stays a role if its own files can't be read" {
   expect offshoots_in(trees.map(tree => tree[..])) == []
 }
 
+test "an unreadable copy casts no vote against a group's lacking a path" {
+  trees: List<Str> = ["{base} w=0 x?", "{base} w=0", "{base} x=0", "{base} x?"]
+  expect offshoots_in(trees) == []
+}
+
 // A path that only one of two pairs of servers has.
 data OwnPath { is_extra: Bool, is_unreadable: [Bool; 2] }
 type OwnPaths = List<OwnPath> where it.size <= 6
