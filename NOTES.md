@@ -58,7 +58,8 @@
 - Patterns match unmasked paths, and one that begins with # is no comment.
 - Clusters merge, closest first, if their consensuses agree on at least half of the paths and differ
   at no more than the tolerance. A difference counts toward the tolerance only if at least two
-  servers were seen on each side, so a single server needs only the half.
+  servers were seen on each side, so a single server needs only the half. One-of-a-kind copies
+  don't count toward it where the other side shares a value, but do where it lacks the path.
 - For grouping, a path that only one server has doesn't count, and one-of-a-kind values are alike.
   Remaining ties are broken by the servers' names.
 - Two changes travel together if at least two servers have both, and those are a strict majority of

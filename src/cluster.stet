@@ -56,31 +56,37 @@ fn norm_of(ballots: [Mark?]) -> Norm? {
   Norm { mark, is_seconded: ballots.count(ballot => ballot == mark) > 1 }
 }
 
+// Whether a difference counts toward the tolerance. Oddities don't, since strays are what the
+// survey is for. Those are what only one server of a cluster was seen to have, and one-of-a-kind
+// copies where the other side shares a value.
+fn is_systematic(ours: Norm, theirs: Norm) -> Bool {
+  is_on_one_side = ours.mark == absent_mark or theirs.mark == absent_mark
+  is_one_of_a_kind = ours.mark == unique_mark or theirs.mark == unique_mark
+  ours.is_seconded and theirs.is_seconded and (is_on_one_side or not is_one_of_a_kind)
+}
+
 // `compared` counts the paths that are known for both profiles, and that at least one has.
-// `seconded` counts the differences that have more than one server on each side.
-data Distance { differing: Size, seconded: Size, compared: Size }
+data Distance { differing: Size, systematic: Size, compared: Size }
 
 fn distance(a: [Norm?], b: [Norm?]) -> Distance {
   require a.size == b.size
 
-  var differing = 0, seconded = 0, compared = 0
+  var differing = 0, systematic = 0, compared = 0
   for at, norm in a {
     if norm is some(ours) and b[at] is some(theirs) {
       if ours.mark != absent_mark or theirs.mark != absent_mark { compared += 1 }
       if ours.mark == theirs.mark { continue }
       differing += 1
-      if ours.is_seconded and theirs.is_seconded { seconded += 1 }
+      if is_systematic(ours, theirs) { systematic += 1 }
     }
   }
 
-  Distance { differing, seconded, compared }
+  Distance { differing, systematic, compared }
 }
 
-// A single server's oddities don't count toward the tolerance, since strays are what the survey is
-// for. That goes for one whose companions couldn't be read, too.
 fn may_merge(apart: Distance, tolerance: Size) -> Bool {
   is_half_alike = apart.compared > 0 and apart.differing * 2 <= apart.compared
-  is_half_alike and apart.seconded <= tolerance
+  is_half_alike and apart.systematic <= tolerance
 }
 
 // `distances[later][earlier]` is between those two clusters.
