@@ -245,6 +245,33 @@ test "--facts masks each server's own address, and no other" with scenarios {
   })
 }
 
+test "a file of facts with no heading is refused" with scenarios {
+  with_files("web1 web2 web3 web4", "a b", () => {
+    for n in 1..=4 { put("web{n}", "net", "address 10.0.0.{n}\n") }
+    write_file("facts.csv", "web1,10.0.0.1\nweb2,10.0.0.2\nweb3,10.0.0.3\nweb4,10.0.0.4\n")
+    expect run_command("--facts facts.csv {each("web1", "./web1/", "web1/.")} web2 web3 web4")
+      == refusal(
+        "facts.csv: the file needs a heading such as server,address above the row for web1"
+      )
+  })
+}
+
+test "a server may have the same name as the first column" with scenarios {
+  with_files("server web2 web3", "a b", () => {
+    for at, name in ["server", "web2", "web3"] { put(name, "net", "address 10.0.0.{at + 1}\n") }
+    write_file("facts.csv", "server,ip\nserver,10.0.0.1\nweb2,10.0.0.2\nweb3,10.0.0.3\n")
+    expected = """
+      Surveyed 3 servers and found 1 group.
+        no deviations in what could be checked
+
+      Group 1: 3 servers, with a consensus on 3 paths
+        Servers: server, web2, web3
+
+      """
+    expect run_command("--facts facts.csv server web2 web3") == CommandResult { stdout: expected }
+  })
+}
+
 test "--ignore leaves paths out, even unreadable ones" with scenarios {
   with_servers("w1 w2 w3", () => {
     put("w1", "motd.bak", "")
