@@ -256,6 +256,47 @@ test "a file of facts with no heading is refused" with scenarios {
   })
 }
 
+// Some of these couldn't be a column's label, alone or twice in a row.
+table FactCell | text: Str {
+  own          | "10.0.0.#"
+  common       | "east"
+  reserved     | "name"
+  empty        | ""
+}
+
+table Preamble    | text: Str {
+  nothing         | ""
+  space           | " "
+  blank_line      | "\r\n"
+  byte_order_mark | "\u{feff}"
+}
+
+type FactCells = List<FactCell> where 1 <= it.size <= 3
+
+test "any facts are used if they have a heading, and refused if they don't" (
+  cells: FactCells,
+  preamble: Preamble,
+  first: u8,
+) with scenarios {
+  with_files("w0 w1 w2", "a", () => {
+    var rows = ""
+    for n in [0, 1, 2].map(at => (Int(first) + at) % 3) {
+      values = cells.map(cell => cell.text.replace("#", "{n}")).join(",")
+      put("w{n}", "net", values)
+      rows.add("w{n},{values}\n")
+    }
+
+    heading = ["server", "x", "y", "z"].first_items(cells.size + 1).join(",")
+    write_file("facts.csv", "{preamble.text}{heading}\n{rows}")
+    expect run_command("--facts facts.csv w0 w1 w2").exit_code == 0
+
+    write_file("facts.csv", "{preamble.text}{rows}")
+    refused = run_command("--facts facts.csv w0 w1 w2")
+    expect (refused.exit_code, refused.stdout) == (2, "")
+    expect refused.stderr.contains("needs a heading")
+  })
+}
+
 test "a server may have the same name as the first column" with scenarios {
   with_files("server web2 web3", "a b", () => {
     for at, name in ["server", "web2", "web3"] { put(name, "net", "address 10.0.0.{at + 1}\n") }
