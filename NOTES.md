@@ -53,8 +53,7 @@
   one mask, or each can give it a mask that more servers have.
 - If all have both web1.pem and `{name}.pem`, web1's one file is judged as both, and can be reported
   as both. It counts as the second only if most of the other servers have that.
-- Rows of `--facts` that are empty, or whose server isn't exactly a folder's name, are unused. The
-  first row is always taken for the heading.
+- Rows of `--facts` that are empty, or whose server isn't exactly a folder's name, are unused.
 - Patterns match unmasked paths, and one that begins with # is no comment.
 - Clusters merge, closest first, if their consensuses agree on at least half of the paths and differ
   at no more than the tolerance. A difference counts toward the tolerance only if at least two

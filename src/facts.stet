@@ -5,19 +5,38 @@ import ./identity { Fact, FactValue, Label }
 
 pub type Facts = Map<Text, List<Fact>>
 
-pub type Problem = malformed(csv.ParseError) | no_facts | bad_label(Text) | repeated_server(Text)
+pub type Problem =
+  | malformed(csv.ParseError)
+  | no_heading(Text)
+  | no_facts
+  | bad_label(Text)
+  | repeated_server(Text)
 
 pub fn Problem.message(self) -> Text {
   match self {
     :malformed(cause) => "{cause}"
+    :no_heading(name) => "the file needs a heading such as server,address above the row for {name}"
     :no_facts => "expected a heading such as server,address"
     :bad_label(label) => "a column can't be called \"{label}\""
     :repeated_server(name) => "{name} has two rows"
   }
 }
 
-pub fn parse(text: Str) -> Facts {
-  read_rows(text) catch csv.ParseError(cause) { fail Problem.malformed(cause) }
+pub fn parse(text: Str, surveyed: [Text]) -> Facts {
+  {
+    check_heading(text, surveyed)
+    read_rows(text)
+  } catch csv.ParseError(cause) {
+    fail Problem.malformed(cause)
+  }
+}
+
+// This comes first, or a server's facts could be refused for being poor labels.
+fn check_heading(text: Str, surveyed: [Text]) {
+  names = csv.rows(text, ',').map(row => "{row[0].trim()}")
+  if names is [first, ..] and surveyed.has(first) and not names[1..].has(first) {
+    fail Problem.no_heading(first)
+  }
 }
 
 fn read_rows(text: Str) -> Facts {

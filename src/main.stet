@@ -33,15 +33,15 @@ Options is cli.Cli {
 // A mistake in what the user asked for.
 type Refusal { message: Text }
 
-fn read_facts(named: cli.File?) -> Facts {
+fn read_facts(named: cli.File?, surveyed: [Text]) -> Facts {
   file = named else return Facts()
   text = io.read_text(file.path())
-  facts.parse(text) catch problem {
+  facts.parse(text, surveyed) catch problem {
     fail Refusal { message: "{file.text()}: {problem.message()}" }
   }
 }
 
-fn source_of(operand: cli.File, known: Facts) -> Source {
+fn server_name(operand: cli.File) -> Text {
   // A folder that's there but can't be examined is surveyed, and reported as unreadable.
   is_folder = (io.stat(operand.path())?.kind == :folder) catch _ { true }
   if not is_folder { fail Refusal { message: "{operand.text()} isn't a folder" } }
@@ -52,6 +52,10 @@ fn source_of(operand: cli.File, known: Facts) -> Source {
     fail Refusal { message: "{operand.text()} isn't named after a server" }
   }
 
+  name
+}
+
+fn source_of(operand: cli.File, name: Text, known: Facts) -> Source {
   Source { name, identity: Identity(name, known.get(name) else []), folder: operand.path() }
 }
 
@@ -59,7 +63,7 @@ fn last_name(path: Str) -> Text {
   path.split('/').filter(name => not name.is_empty()).last() else ""
 }
 
-fn sources_of(operands: [cli.File], known: Facts) -> List<Source> {
+fn sources_of(operands: [cli.File], facts_file: cli.File?) -> List<Source> {
   // The proof that order never matters relies on this.
   claim if succeeds {
     every i, a in result {
@@ -67,14 +71,16 @@ fn sources_of(operands: [cli.File], known: Facts) -> List<Source> {
     }
   }
 
-  sources = operands.map(operand => source_of(operand, known))
-  var names = Set<Text>()
+  names = operands.map(operand => server_name(operand))
+  known = read_facts(facts_file, names)
+  sources = List.filled_by(operands.size, at => source_of(operands[at], names[at], known))
+  var seen = Set<Text>()
   for source in sources {
-    if names.has(source.name) {
+    if seen.has(source.name) {
       fail Refusal { message: "two servers are named {source.name}" }
     }
 
-    names.add(source.name)
+    seen.add(source.name)
   }
 
   sources
@@ -97,7 +103,7 @@ fn exit_code(surveyed: Survey) -> u8 {
 }
 
 fn run(options: Options) -> u8 {
-  sources = sources_of(options.servers, read_facts(options.facts))
+  sources = sources_of(options.servers, options.facts)
   servers = scan.scan_all(sources, Scope(options.ignore, options.varies))
   surveyed = survey.of(servers, options.tolerance)
   detail = report.Detail { consensus: options.consensus, diffs: options.diff }
