@@ -127,6 +127,12 @@ pub data Neighbor { group: Size, differing: Size }
 // `members` are positions of ballots, in ascending order. `nearest` is never a single server.
 pub data Grouping { members: List<Size>, nearest: Neighbor? }
 
+pub spec fn Grouping.was_checked_for(self, row: Row) -> Bool {
+  any member in @members {
+    member < row.ballots.size and row.ballots[member] is not none
+  }
+}
+
 // Returns the groups, largest first. A server that's like no other is in one of its own.
 pub fn find_groups(table: [Row], server_count: Size, tolerance: Size) -> List<Grouping> {
   // Merging never loses a server, or puts one in two groups.
@@ -187,6 +193,9 @@ fn nearest_to(own: Size, groups: [Cluster]) -> Neighbor? {
 
 // Returns the mark that each group is compared by at one path, which is none if it isn't compared.
 pub fn group_marks(row: Row, groups: [Grouping]) -> List<Mark?> {
+  claim result.size == groups.size
+  claim every at, group in groups { result[at] is none or group.was_checked_for(row) }
+
   marks = marks_of(row) else return List.filled(groups.size, none)
   groups.map(group => norm_of(group.members.map(member => marks[member]))?.mark)
 }

@@ -72,12 +72,32 @@ fn Tally.is_offshoot(self) -> Bool {
 // Like a Row, with a holding for each group in place of a ballot for each server.
 data GroupRow { path: TreePath, holdings: List<Holding> }
 
+spec fn GroupRow.is_known(self, group: Size) -> Bool {
+  @holdings.get(group) is some(:absent | :marked(_))
+}
+
 fn GroupRow.relation(self, earlier: Size, later: Size) -> Relation {
   relation_of(@holdings[earlier], @holdings[later])
 }
 
 // Returns what each group is an offshoot of. Those of a single server have to come last.
 pub fn among(groups: [Grouping], table: [Row], servers: [Frozen<Server>]) -> List<Offshoot?> {
+  // An offshoot differs from an earlier group somewhere, and only where both cast a vote.
+  claim result.size == groups.size
+  claim every own, found in result {
+    if found is some(offshoot) {
+      offshoot.parent < own
+        and offshoot.differences.size > 0
+        and every apart in offshoot.differences {
+          any row in table {
+            row.path == apart.path
+              and groups[own].was_checked_for(row)
+              and groups[offshoot.parent].was_checked_for(row)
+          }
+        }
+    }
+  }
+
   group_rows = table.filter_map(row => group_row_of(row, groups, servers))
   members = groups.map(group => group.members.map(at => servers[at]))
   List.filled_by(groups.size, own => {
@@ -87,6 +107,12 @@ pub fn among(groups: [Grouping], table: [Row], servers: [Frozen<Server>]) -> Lis
 
 // Returns none for a path that no group has.
 fn group_row_of(row: Row, groups: [Grouping], servers: [Frozen<Server>]) -> GroupRow? {
+  claim if result is some(found) {
+    found.path == row.path and every at, group in groups {
+      if found.is_known(at) { group.was_checked_for(row) }
+    }
+  }
+
   marks = cluster.group_marks(row, groups)
   holdings: List<Holding> = List.filled_by(groups.size, group => {
     mark = marks[group] else return presence_among(groups[group].members, row, servers)
@@ -112,6 +138,16 @@ fn presence_among(members: [Size], row: Row, servers: [Frozen<Server>]) -> Holdi
 }
 
 fn offshoot_of(own: Size, table: [GroupRow], members: [List<Frozen<Server>>]) -> Offshoot? {
+  claim if result is some(offshoot) {
+    offshoot.parent < own
+      and offshoot.differences.size > 0
+      and every apart in offshoot.differences {
+        any row in table {
+          row.path == apart.path and row.is_known(own) and row.is_known(offshoot.parent)
+        }
+      }
+  }
+
   candidates = List
     .filled_by(own, earlier => (earlier, tally_of(earlier, own, table)))
     .filter(((_, tally)) => tally.is_offshoot())
@@ -125,6 +161,8 @@ fn offshoot_of(own: Size, table: [GroupRow], members: [List<Frozen<Server>>]) ->
 
     var tally = Tally {}, differences = List<Difference>()
     for at, relation in relations {
+      invariant differences.size == tally.apart()
+
       tally.add(relation)
       if relation.is_difference {
         differences.push(Difference { path: table[at].path, relation })
