@@ -5,19 +5,6 @@
   in it, so here it counts as one path at most. A role whose own files are all in such a folder can
   still look like an offshoot by its other differences. Otherwise one private folder, such as
   ssl/private, would hide every large rollout.
-- Should a rollout be recognized if it has reached exactly half of a group, or gives each server a
-  file of its own, such as a key? Here the first shows as disputed paths, and the keys as lone
-  deviations unless `--varies` names them.
-- If two of three servers say "web1", and web3 says "web3", who is odd? Here it's web3, since most
-  have that line word for word. From four servers up, it's the clone of web1. Likewise, if one stray
-  copy puts a rack's r1.conf on most of a group, the other racks' servers are said to lack it.
-- Are a path's contents and mode voted on together or apart? Here they're one value, so a consensus
-  is always a copy that most servers really have. But where the contents are disputed, an odd mode is
-  only shown as one side of the dispute.
-- Is a server that can't be read at all a finding? Here it's ungrouped, so the exit code is 1 and
-  not 3.
-- Is a list of all the peers but oneself an expected difference? Here it isn't masked. As a file it's
-  disputed, and as a folder each server is said to lack its own entry.
 
 ## Rules that must always hold
 1. A consensus is a value that more than half of the checked copies have, and every such value is
@@ -35,6 +22,14 @@
    makes a group an offshoot.
 
 ## Other rules
+- Within one group, a change on exactly half of the servers is disputed. A key for each server of a
+  rollout is a lone deviation unless `--varies` names it.
+- The majority stands, even when a clone made it. If two of three servers say "web1", and web3 says
+  "web3", then web3 is odd. If one stray copy puts a rack's r1.conf on most of a group, the other
+  racks' servers are said to lack it.
+- A path's contents and mode are one value, so where the contents are disputed, an odd mode is only
+  shown as one side of the dispute.
+- A server that can't be read at all is ungrouped, so the exit code is 1.
 - Owners, times, extended attributes, hard links and the mode of a server's own folder aren't
   compared, since collecting tends to change them.
 - Pipes, sockets and devices are compared by kind, mode and device number, and never opened.
